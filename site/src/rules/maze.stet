@@ -1,0 +1,102 @@
+// The shape of the tunnels, as the air sees it.
+//
+// Air can only go round something. So this finds the pillars: the separate pieces that the tunnels
+// cut the rest of the picture into. Each loop of tunnels has one inside it.
+import ./earth { Tile }
+import ./grid { Cell, Side, cell_count, columns, neighbor }
+
+// A corner has the number of the cell whose top left corner it is. The left and right edges of the
+// grid share their corners, which does no harm, since no air crosses either.
+pub const corner_count = cell_count + columns + 1
+
+pub type Corner = Int where 0 <= it < corner_count
+
+// The two ends of a cell's side, going clockwise round the cell.
+pub fn ends(cell: Cell, side: Side) -> (Corner, Corner) {
+  match side {
+    :up => (cell, cell + 1)
+    :right => (cell + 1, cell + columns + 1)
+    :down => (cell + columns + 1, cell + columns)
+    :left => (cell + columns, cell)
+  }
+}
+
+// Whether air can pass through one side of a cell.
+pub fn is_open(tiles: [Tile], cell: Cell, side: Side) -> Bool {
+  other = neighbor(cell, side) else return false
+  tiles[cell].is_hollow() and tiles[other].is_hollow()
+}
+
+fn is_open_from(tiles: [Tile], corner: Int, side: Side) -> Bool {
+  cell = Cell.of(corner) else return false
+  is_open(tiles, cell, side)
+}
+
+spec fn is_joined(tiles: [Tile], pillars: [Corner], corner: Int) -> Bool {
+  (corner < 1 or is_open_from(tiles, corner - 1, :up) or pillars[corner - 1] == pillars[corner])
+    and (corner < columns
+      or is_open_from(tiles, corner - columns, :left)
+      or pillars[corner - columns] == pillars[corner])
+}
+
+// Says which pillar each corner is part of. A pillar is named after one of its corners.
+fn find_pillars(tiles: [Tile]) -> List<Corner> {
+  require tiles.size == cell_count
+  claim result.size == corner_count
+  claim every corner in 0..corner_count { is_joined(tiles, result, corner) }
+
+  var pillars = List<Corner>()
+  for corner in 0..corner_count {
+    invariant pillars.size == corner
+    invariant every done in 0..corner { is_joined(tiles, pillars, done) }
+
+    joins_left = corner >= 1 and not is_open_from(tiles, corner - 1, :up)
+    joins_above = corner >= columns and not is_open_from(tiles, corner - columns, :left)
+    if joins_left and joins_above {
+      merge(edit pillars, pillars[corner - 1], pillars[corner - columns])
+    }
+
+    pillar = if joins_above {
+      pillars[corner - columns]
+    } else if joins_left {
+      pillars[corner - 1]
+    } else {
+      corner
+    }
+
+    pillars.push(pillar)
+  }
+
+  pillars
+}
+
+fn merge(edit pillars: List<Corner>, lost: Corner, kept: Corner) {
+  claim pillars.size == old pillars.size
+  claim every i, pillar in old pillars {
+    pillars[i] == if pillar == lost { kept } else { pillar }
+  }
+
+  if lost == kept { return }
+  for edit pillar in pillars {
+    if pillar == lost { pillar = kept }
+  }
+}
+
+pub type Maze { pub readonly tiles: List<Tile>, pub readonly pillars: List<Corner> }
+  claim @tiles.size == cell_count and @pillars.size == corner_count
+  claim every corner in 0..corner_count { is_joined(@tiles, @pillars, corner) }
+
+pub fn Maze.new(tiles: [Tile]) -> Maze {
+  require tiles.size == cell_count
+  claim result.tiles == tiles
+
+  Maze { tiles, pillars: find_pillars(tiles) }
+}
+
+// The pillars on the left and the right of someone who leaves a cell by this side.
+pub fn Maze.banks(self, cell: Cell, side: Side) -> (Corner, Corner) {
+  claim if not is_open(@tiles, cell, side) { result.0 == result.1 }
+
+  (left, right) = ends(cell, side)
+  (@pillars[left], @pillars[right])
+}
