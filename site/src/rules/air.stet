@@ -1,0 +1,104 @@
+// The air in the tunnels: how warm it is, how fresh it is, and where it's going.
+import ./convection { Convection }
+import ./earth { Tile }
+import ./grid { Cell, Side, cell_count, neighbor }
+import ./maze { Maze, is_open }
+import ./weather { Exposure, Weather, exposure_of }
+
+// A flow of this many puffs moves the air along by one cell each second.
+pub const puffs_per_cell = 20.0
+
+// Each of these is the share of a cell's air that's exchanged in a second.
+const venting_per_face = 0.16
+const seepage = 0.004
+const mixing = 0.05
+const warming = 1.5
+const heat_spreading = 0.8
+
+const freshness_of_soil = 0.15
+
+// A hollow cell, and the cells that it opens into.
+pub data Pocket { cell: Cell, exposure: Exposure, exits: List<(Side, Cell)> }
+
+pub type Air {
+  pub readonly convection: Convection,
+  pub readonly pockets: List<Pocket>,
+  pub readonly warmth: List<F64>,
+  // This goes from 0, for air that's used up, to 1 for the air outside.
+  pub readonly freshness: List<F64>,
+}
+
+pub fn Air.new(tiles: [Tile]) -> Air {
+  Air {
+    convection: Convection(Maze(tiles)),
+    pockets: find_pockets(tiles),
+    warmth: List.filled(cell_count, 0.0),
+    freshness: List.filled(cell_count, freshness_of_soil),
+  }
+}
+
+fn find_pockets(tiles: [Tile]) -> List<Pocket> {
+  var pockets = List<Pocket>()
+  for cell in 0..cell_count {
+    if not tiles[cell].is_hollow() { continue }
+    open_sides = Side.all.filter(side => is_open(tiles, cell, side))
+    exits = open_sides.filter_map(side => neighbor(cell, side).map(next => (side, next)))
+    pockets.push(Pocket { cell, exposure: exposure_of(tiles, cell), exits })
+  }
+
+  pockets
+}
+
+pub fn Air.flow(self, cell: Cell, side: Side) -> Int { @convection.draft.flow(cell, side) }
+pub fn Air.draft_at(self, cell: Cell) -> Int { @convection.draft.entering(cell) }
+
+pub fn Air.percent_fresh(self, cell: Cell) -> Int {
+  (@freshness[cell] * 100.0).round().to_int_clamped(0, 100)
+}
+
+// Catches up with any tiles that have been dug or built.
+pub fn Air.fit_to(edit self, tiles: [Tile]) {
+  if @convection.draft.maze.tiles == tiles { return }
+  @convection = @convection.moved_to(Maze(tiles))
+  @pockets = find_pockets(tiles)
+}
+
+// Uses up a share of the fresh air in one cell.
+pub fn Air.breathe(edit self, cell: Cell, share: F64) { @freshness[cell] /= 1.0 + share }
+
+pub fn Air.advance(edit self, seconds: F64, weather: Weather) {
+  warmth = @pockets.map(pocket => @next_warmth(pocket, seconds, weather))
+  for i, pocket in @pockets { @warmth[pocket.cell] = warmth[i] }
+  @convection.settle(@warmth)
+
+  freshness = @pockets.map(pocket => @next_freshness(pocket, seconds))
+  for i, pocket in @pockets { @freshness[pocket.cell] = freshness[i] }
+}
+
+fn Air.next_warmth(self, pocket: Pocket, seconds: F64, weather: Weather) -> F64 {
+  var blend = Blend { total: @warmth[pocket.cell] }
+  blend.add(weather.warmth_for(pocket.exposure), warming * seconds)
+  for (_, next) in pocket.exits { blend.add(@warmth[next], heat_spreading * seconds) }
+  blend.mean()
+}
+
+fn Air.next_freshness(self, pocket: Pocket, seconds: F64) -> F64 {
+  var blend = Blend { total: @freshness[pocket.cell] }
+  blend.add(1.0, (seepage + venting_per_face * F64(pocket.exposure.faces)) * seconds)
+  for (side, next) in pocket.exits {
+    inflow = F64(max(-@flow(pocket.cell, side), 0)) / puffs_per_cell
+    blend.add(@freshness[next], (mixing + inflow) * seconds)
+  }
+
+  blend.mean()
+}
+
+// A weighted mean. It can't overshoot, however strong the draft or long the step.
+type Blend { total: F64, weight: F64 = 1.0 }
+
+fn Blend.add(edit self, value: F64, weight: F64) {
+  @total += value * weight
+  @weight += weight
+}
+
+fn Blend.mean(self) -> F64 { @total / @weight }

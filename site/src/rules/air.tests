@@ -1,0 +1,63 @@
+import ./blueprint
+import ./grid { spot }
+
+// A chimney on the left, a sheltered shaft in the middle, and a dead end at the bottom right.
+const mound = """
+  .ooo#....
+  .o#o#....
+  .o#o#....
+  ---------
+  .o.o.....
+  .oooooooo
+  """
+
+const bare_arch = """
+  .ooo.
+  .o.o.
+  .o.o.
+  -----
+  .o.o.
+  .ooo.
+  """
+
+// The air after a long time at one hour, with something breathing in each of the given cells.
+fn air_at(drawing: Str, hours: F64, breathers: [Cell] = []) -> Air {
+  var air = Air(blueprint.build(drawing).tiles)
+  for _ in 0..900 {
+    for cell in breathers { air.breathe(cell, 0.01) }
+    air.advance(0.1, Weather { hours })
+  }
+
+  air
+}
+
+test "a chimney draws upward by day, and downward by night" {
+  (chimney, shaft) = (spot(-3, 2), spot(-1, 1))
+  (noon, midnight) = (air_at(mound, 12.0), air_at(mound, 24.0))
+  expect noon.warmth[chimney] > 4.0 and midnight.warmth[chimney] < -4.0
+  expect noon.warmth[shaft].abs() < 1.0 and midnight.warmth[shaft].abs() < 1.0
+  expect noon.flow(chimney, :up) > 10 and midnight.flow(chimney, :down) > 10
+}
+
+test "a loop of two bare chimneys turns in the morning, the afternoon and the night" {
+  left_leg = spot(-1, 2)
+  expect air_at(bare_arch, 9.0).flow(left_leg, :up) > 10
+  expect air_at(bare_arch, 15.0).flow(left_leg, :down) > 10
+  expect air_at(bare_arch, 24.0).flow(left_leg, :down) > 10
+}
+
+test "a garden on the loop is aired, and one down a dead end is not" {
+  (on_loop, dead_end) = (spot(-2, -1), spot(3, -1))
+  air = air_at(mound, each(12.0, 24.0), breathers: [on_loop, dead_end])
+  expect air.percent_fresh(on_loop) > 75
+  expect air.percent_fresh(dead_end) < 20 and air.draft_at(dead_end) == 0
+}
+
+test "blocking the loop stops the draft at once" {
+  var air = air_at(mound, 12.0)
+  var tiles = blueprint.build(mound).tiles
+  tiles[spot(-2, -1)] = :wall
+  air.fit_to(tiles)
+  air.advance(0.1, Weather { hours: 12.0 })
+  expect air.pockets.all(pocket => air.draft_at(pocket.cell) == 0)
+}

@@ -1,0 +1,66 @@
+// The time of day, and what it does to a chimney. The sun rises on the left.
+import math { pi }
+import ./earth { Tile }
+import ./grid { Cell, Side, is_underground, neighbor }
+
+pub const seconds_per_day = 48.0
+
+// Temperatures are in degrees Celsius. Warmth is measured from the deep soil, which never changes.
+pub const soil_temperature = 27.0
+const daily_swing = 7.0
+const direct_sun = 4.0
+const night_wind_chill = 3.5
+
+// Hours are counted from the midnight before the colony's first day.
+pub data Weather { hours: F64 }
+
+pub fn Weather.after(self, seconds: F64) -> Weather {
+  Weather { hours: @hours + seconds * 24.0 / seconds_per_day }
+}
+
+pub fn Weather.day(self) -> Int { (@hours / 24.0).floor().to_int_clamped() + 1 }
+pub fn Weather.hour(self) -> F64 { @hours.floor_mod(24.0) }
+
+// This is 0 at sunrise, and pi at sunset.
+pub fn Weather.sun_angle(self) -> F64 { (@hour() - 6.0) / 12.0 * pi }
+
+// This is 1 for most of the day, and -1 for most of the night.
+pub fn Weather.daylight(self) -> F64 { (2.2 * @sun_angle().sin()).clamp(-1.0, 1.0) }
+
+// How a tunnel meets the open air. Only a tunnel is thin enough to, and then it's a chimney.
+pub data Exposure { faces: Int = 0, sees_dawn: Bool = false, sees_dusk: Bool = false }
+
+pub fn exposure_of(tiles: [Tile], cell: Cell) -> Exposure {
+  if tiles[cell] != :tunnel or is_underground(cell) { return Exposure {} }
+  Exposure {
+    faces: Side.all.count(side => neighbor(cell, side).map(next => tiles[next] == :sky) else true),
+    sees_dawn: sees_horizon(tiles, cell, :left),
+    sees_dusk: sees_horizon(tiles, cell, :right),
+  }
+}
+
+fn sees_horizon(tiles: [Tile], cell: Cell, side: Side) -> Bool {
+  next = neighbor(cell, side) else return true
+  tiles[next] == :sky and sees_horizon(tiles, next, side)
+}
+
+// The warmth that a tunnel would settle at. The night wind blows from the left, so even a loop of
+// two bare chimneys has a cooler side after dark.
+pub fn Weather.warmth_for(self, exposure: Exposure) -> F64 {
+  if exposure.faces == 0 { return 0.0 }
+  (day, night) = (max(@daylight(), 0.0), max(-@daylight(), 0.0))
+  sun_on_left = (2.0 * @sun_angle().cos()).clamp(-1.0, 1.0)
+
+  var warmth = daily_swing * @daylight() * (if exposure.faces == 1 { 0.8 } else { 1.0 })
+  if exposure.sees_dawn {
+    warmth += direct_sun * day * max(sun_on_left, 0.0) - night_wind_chill * night
+  }
+
+  if exposure.sees_dusk { warmth += direct_sun * day * max(-sun_on_left, 0.0) }
+  warmth
+}
+
+expect Weather { hours: 23.0 }.after(4.0).day() == 2
+expect Weather { hours: 12.0 }.warmth_for(Exposure { faces: 2 }) == 7.0
+expect Weather { hours: 24.0 }.warmth_for(Exposure { faces: 2 }) == -7.0
+expect Weather { hours: 12.0 }.warmth_for(Exposure {}) == 0.0
