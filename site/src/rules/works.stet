@@ -1,0 +1,121 @@
+// The building site: the earth as it is, and what the player has asked for.
+import ./blueprint { heap_cell }
+import ./earth { Earth, Tile, cost }
+import ./grid { Cell, is_underground, level_of, neighbor, neighbors, spot }
+
+pub const queen_cell: Cell = spot(0, -2)
+
+pub type Refusal = queen | heap | already_solid | already_there
+
+pub data Works { earth: Earth, plans: Map<Cell, Tile> = Map() }
+
+// What a cell will be when the work is done.
+pub fn Works.target(self, cell: Cell) -> Tile { @plans.get(cell) else @earth.tiles[cell] }
+
+// Why there's no use in asking for a tile at a cell.
+pub fn Works.refusal(self, cell: Cell, tile: Tile) -> Refusal? {
+  if tile == @target(cell) { return :already_there }
+  if cell == queen_cell { return :queen }
+  if cell == heap_cell { return :heap }
+  if tile == :wall and @target(cell) == :soil { return :already_solid }
+  none
+}
+
+pub fn Works.plan(edit self, cell: Cell, tile: Tile) {
+  require tile.is_made()
+
+  if @refusal(cell, tile) is not none { return }
+  current = @earth.tiles[cell]
+  if tile == current or (tile == :wall and current == :soil) {
+    _ = @plans.swap_remove(cell)
+  } else {
+    @plans[cell] = tile
+  }
+}
+
+pub fn Works.can_erase(self, cell: Cell) -> Bool {
+  @plans.has(cell) or (@earth.tiles[cell].is_made() and not is_underground(cell))
+}
+
+// Cancels the plans among some cells. Only if there are none does it have their tiles taken down,
+// so that a stroke which strays from a plan doesn't wreck the mound beside it.
+pub fn Works.erase(edit self, cells: [Cell]) {
+  if cells.any(cell => @plans.has(cell)) {
+    @plans.retain((cell, _) => not cells.has(cell))
+    return
+  }
+
+  for cell in cells {
+    if @can_erase(cell) { @plans[cell] = :sky }
+  }
+}
+
+// Workers walk along the surface, through the tunnels, and over the face of the walls.
+pub fn Works.is_walkable(self, cell: Cell) -> Bool {
+  @earth.tiles[cell].is_made() or level_of(cell) == 1
+}
+
+// Whether workers who can build up to level `reach` can get at a cell, and have something to build
+// on.
+pub fn Works.is_workable(self, cell: Cell, reach: Int) -> Bool {
+  if @is_walkable(cell) { return true }
+  if is_underground(cell) { return neighbors(cell).any(next => @is_walkable(next)) }
+  level_of(cell) <= reach and neighbors(cell).any(next => @earth.tiles[next].is_made())
+}
+
+// How many more pellets a cell needs.
+pub fn Works.shortfall(self, cell: Cell) -> Int {
+  max(cost(@target(cell), cell) - @earth.piles[cell], 0)
+}
+
+// How many of a cell's pellets neither its tile nor its plan needs.
+pub fn Works.spare(self, cell: Cell) -> Int {
+  max(min(@earth.loose(cell), @earth.piles[cell] - cost(@target(cell), cell)), 0)
+}
+
+// Whether some part of the mound would be left in the air without this cell.
+pub fn Works.holds_something_up(self, cell: Cell) -> Bool {
+  neighbors(cell).any(next => @earth.tiles[next].is_made() and not @is_grounded(next, cell))
+}
+
+fn Works.is_grounded(self, start: Cell, without: Cell) -> Bool {
+  var seen = Set.of([start, without]), pending: List<Cell> = [start]
+  while pending.pop() is some(cell) {
+    if level_of(cell) <= 1 { return true }
+    for next in neighbors(cell) {
+      if seen.has(next) or not @earth.tiles[next].is_made() { continue }
+      seen.add(next)
+      pending.push(next)
+    }
+  }
+
+  false
+}
+
+// Whether a plan lacks nothing but a worker to finish it.
+pub fn Works.is_ready(self, cell: Cell, reach: Int) -> Bool {
+  tile = @plans.get(cell) else return false
+  if @shortfall(cell) > 0 or not @is_workable(cell, reach) { return false }
+  tile != :sky or not @holds_something_up(cell)
+}
+
+// Carries out a cell's plan, if that's ready.
+pub fn Works.finish(edit self, cell: Cell, reach: Int) {
+  if not @is_ready(cell, reach) { return }
+  tile = @target(cell)
+  @earth.dig(cell)
+  if @earth.shape(cell, tile) { _ = @plans.swap_remove(cell) }
+}
+
+// Where something that's dropped at a cell comes to rest.
+pub fn Works.landing(self, cell: Cell) -> Cell {
+  if @is_walkable(cell) { return cell }
+  @landing(neighbor(cell, :down) else panic("nothing falls past the surface"))
+}
+
+// Lets the pellets fall from a cell that has been taken down or abandoned.
+pub fn Works.let_fall(edit self, cell: Cell, reach: Int) {
+  if @is_walkable(cell) or (@plans.has(cell) and @is_workable(cell, reach)) { return }
+  landing = @landing(cell)
+  while @earth.pick_up(cell) is some(pellet) { @earth.put_down(pellet, landing) }
+}
