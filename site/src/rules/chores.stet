@@ -1,0 +1,56 @@
+// A list of the work that's waiting, from which free workers take their jobs.
+import ./blueprint { heap_cell }
+import ./grid { Cell, cell_count, level_of }
+import ./works { Works }
+
+pub type Job = rest | finish(Cell) | fetch(Cell) | deliver(Cell) | plant(Cell)
+
+pub data Chores {
+  to_plant: Cell?,
+  to_finish: Set<Cell> = Set(),
+  // These are the sites that can take a pellet now.
+  to_supply: Set<Cell> = Set(),
+  // How many spare pellets lie at each cell, with nobody on the way to them.
+  spare: Map<Cell, Int> = Map(),
+  // How many more pellets should be fetched. It counts sites that aren't open yet, so that a line
+  // of carriers is already on its way when they are.
+  demand: Int = 0,
+}
+
+pub fn survey(works: Works, reach: Int, to_plant: Cell?) -> Chores {
+  var chores = Chores { to_plant }
+  for cell, _ in works.plans {
+    is_workable = works.is_workable(cell, reach)
+    if is_workable or level_of(cell) <= reach { chores.demand += works.shortfall(cell) }
+    if is_workable and works.shortfall(cell) > 0 { chores.to_supply.add(cell) }
+    if works.is_ready(cell, reach) { chores.to_finish.add(cell) }
+  }
+
+  for cell in 0..cell_count {
+    if works.earth.piles[cell] > 0 and works.spare(cell) > 0 {
+      chores.spare[cell] = works.spare(cell)
+    }
+  }
+
+  chores
+}
+
+// Crosses off a job that a worker has taken.
+pub fn Chores.cross_off(edit self, job: Job) {
+  match job {
+    :rest => {}
+    :plant(_) => @to_plant = none
+    :finish(cell) => @to_finish.swap_remove(cell)
+    :deliver(_) => @demand -= 1
+    :fetch(cell) => {
+      @demand -= 1
+      left = (@spare.get(cell) else 0) - 1
+      if left > 0 { @spare[cell] = left } else { _ = @spare.swap_remove(cell) }
+    }
+  }
+}
+
+// Pellets that lie about are always cleared away, but the heap is left until they're needed.
+pub fn Chores.should_fetch_from(self, cell: Cell) -> Bool {
+  @spare.has(cell) and (cell != heap_cell or (@demand > 0 and not @to_supply.is_empty()))
+}

@@ -1,0 +1,98 @@
+import ./earth { Tile }
+import ./grid { is_underground, spot }
+import ./mounds
+
+fn plan_drawing(edit colony: Colony, drawing: Str) {
+  for (cell, tile) in blueprint.read_drawing(drawing) { colony.works.plan(cell, tile) }
+}
+
+test "a colony that's left alone stays stuffy and small" {
+  var colony = mounds.founding()
+  colony.advance(100.0)
+  expect colony.gardens.crops.size == 2 and colony.air.percent_fresh(queen_cell) < 15
+  expect colony.workers.size == 10 and colony.reach() == 4 and colony.height() == 2
+}
+
+test "the first loop pays for itself and feeds more workers, who starve if it's blocked" {
+  var colony = mounds.founding()
+  plan_drawing(edit colony, mounds.first_loop)
+  colony.advance(30.0)
+  expect colony.works.plans.is_empty() and colony.air.convection.loop_count() == 1
+  colony.advance(70.0)
+
+  // It airs one of the two gardens.
+  expect colony.workers.size == 10 + 4
+
+  colony.works.erase([spot(2, 1)])
+  colony.advance(120.0)
+  expect colony.workers.size == 10
+}
+
+test "building stops when the pellets run out, and goes on when more are dug" {
+  var colony = mounds.founding()
+  for across in 3..9 { colony.works.plan(spot(across, 1), :wall) }
+  colony.advance(30.0)
+  expect colony.works.plans.size == 3
+
+  for across in 3..5 { colony.works.plan(spot(across, -2), :tunnel) }
+  colony.advance(30.0)
+  expect colony.works.plans.is_empty() and colony.works.earth.ledger().spare == 0
+}
+
+test "nothing is built above the workers' reach" {
+  var colony = mounds.founding()
+  for level in 3..=5 { colony.works.plan(spot(0, level), :wall) }
+  colony.advance(30.0)
+  expect colony.height() == 4 and colony.works.plans.keys() == [spot(0, 5)]
+}
+
+test "a worker walks past a stale chamber to plant a fresher one" {
+  var colony = Colony(blueprint.build("......o\n-------\n......g\n......o\n...ogoo"))
+  for _ in 0..100 { colony.air.advance(0.1, colony.weather) }
+  colony.advance(10.0)
+  expect colony.gardens.crops.keys() == [spot(3, 0), spot(1, -2)]
+}
+
+// Plans or erases a short line near the nest.
+fn scribble(edit colony: Colony, edit rng: Rng) {
+  (across, level, is_upright) = (rng.below(9) - 4, rng.below(8) - 3, rng.chance(0.5))
+  cells = List.filled_by(1 + rng.below(5), i => if is_upright {
+    spot(across, level + i)
+  } else {
+    spot(across + i, level)
+  })
+
+  tile = [Tile.wall, :tunnel, :tunnel, :garden, :sky][rng.below(5)]
+  if tile == :sky { return colony.works.erase(cells) }
+  for cell in cells { colony.works.plan(cell, tile) }
+}
+
+fn has_floating_tiles(tiles: [Tile]) -> Bool {
+  var floating = List
+    .filled_by(cell_count, i => Cell(i))
+    .filter(cell => tiles[cell].is_made() and level_of(cell) > 1)
+  loop {
+    left = floating.filter(
+      cell => grid.neighbors(cell).all(next => floating.has(next) or not tiles[next].is_made())
+    )
+    if left.size == floating.size { return not left.is_empty() }
+    floating = left
+  }
+}
+
+test "however the plans keep changing, no pellet is lost and nothing is left in the air" {
+  var colony = mounds.founding(), rng = random.new(each(0..12))
+  for _ in 0..60 {
+    scribble(edit colony, edit rng)
+    colony.advance(3.0 * rng.float())
+    earth = colony.works.earth
+    expect earth.ledger().carried == colony.workers.count(worker => worker.load is not none)
+    expect not has_floating_tiles(earth.tiles)
+  }
+
+  // Once the plans are dropped, every spare pellet finds its way to the heap.
+  colony.works.plans.clear()
+  colony.advance(90.0)
+  ledger = colony.works.earth.ledger()
+  expect ledger.carried == 0 and ledger.spare == colony.works.earth.piles[heap_cell]
+}
