@@ -6,12 +6,12 @@ import ./maze { Maze, is_open }
 import ./weather { Exposure, Weather, exposure_of }
 
 // A flow of this many puffs moves the air along by one cell each second.
-pub const puffs_per_cell = 20.0
+pub const puffs_per_cell = 12.0
 
 // Each of these is the share of a cell's air that's exchanged in a second.
-const venting_per_face = 0.16
+const venting_per_face = 0.22
 const seepage = 0.004
-const mixing = 0.05
+const mixing = 0.02
 const warming = 1.5
 const heat_spreading = 0.8
 

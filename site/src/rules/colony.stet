@@ -14,7 +14,7 @@ import ./works { Works, queen_cell }
 pub const founders = 10
 pub const most_workers = 150
 pub const first_reach = 4
-pub const workers_per_level = 6
+pub const workers_per_level = 4
 
 const first_morning = 7.5
 const longest_step = 0.1
@@ -22,8 +22,8 @@ const seconds_to_hatch = 1.2
 const seconds_to_starve = 6.0
 
 // Each of these is the share of its cell's fresh air that something breathes in a second.
-const queen_breath = 0.06
-const garden_breath = 0.1
+const queen_breath = 0.05
+const garden_breath = 0.07
 
 pub data Colony {
   works: Works,
@@ -63,14 +63,16 @@ pub fn Colony.advance(edit self, seconds: F64) {
 fn Colony.step(edit self, seconds: F64) {
   @weather = @weather.after(seconds)
   @work(seconds)
+  @breathe(seconds)
+  @feed(seconds)
+}
 
+pub fn Colony.breathe(edit self, seconds: F64) {
   @air.fit_to(@works.earth.tiles)
   @air.breathe(queen_cell, queen_breath * seconds)
   for cell, _ in @gardens.crops { @air.breathe(cell, garden_breath * seconds) }
   @air.advance(seconds, @weather)
-
   @gardens.grow(seconds, @works.earth.tiles, @air.freshness)
-  @feed(seconds)
 }
 
 fn Colony.work(edit self, seconds: F64) {
@@ -128,8 +130,8 @@ fn Colony.feed(edit self, seconds: F64) {
   if @seconds_of_plenty <= -seconds_to_starve { @starve() }
 }
 
-fn Colony.hatch(edit self) {
-  @workers.push(Worker { at: queen_cell, pace: 0.8 + 0.4 * @rng.float() })
+pub fn Colony.hatch(edit self, at: Cell = queen_cell) {
+  @workers.push(Worker { at, pace: 0.8 + 0.4 * @rng.float() })
   @seconds_of_plenty = 0.0
 }
 
