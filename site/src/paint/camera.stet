@@ -1,0 +1,49 @@
+// Which part of the world is on the screen. The camera pulls back as the colony grows.
+import ../rules/blueprint { heap_cell }
+import ../rules/colony { Colony }
+import ../rules/grid { Cell, cell_at, rows }
+import ./shapes { Point, center_of, point, surface }
+
+// This much room is left round the mound, to draw in.
+const margin = 3.0
+
+// `size` is the canvas's size and `scale` is a cell's, both in CSS pixels.
+pub data Camera { center: Point = Point {}, scale: F64 = 1.0, size: Point = Point {} }
+
+pub fn framing(colony: Colony, size: Point) -> Camera {
+  var left = center_of(heap_cell).x - 1.5
+  var right = left + 15.0, bottom = surface + 6.0
+  for cell, tile in colony.works.earth.tiles {
+    if not tile.is_made() { continue }
+    at = center_of(cell)
+    left = min(left, at.x - margin)
+    right = max(right, at.x + margin)
+    bottom = max(bottom, min(at.y + margin, F64(rows) + 1.0))
+  }
+
+  top = surface - F64(max(colony.reach(), colony.height())) - margin
+  scale = min(size.x / (right - left), size.y / (bottom - top))
+  Camera { center: point(left + right, top + bottom) / 2.0, scale, size }
+}
+
+// Glides toward another framing, or jumps to it if the canvas has changed size.
+pub fn Camera.toward(self, goal: Camera, seconds: F64) -> Camera {
+  gap = goal.center - @center
+  is_close = gap.x.hypot(gap.y) < 0.02 and (goal.scale - @scale).abs() < 0.05
+  if is_close or goal.size != @size { return goal }
+  share = min(4.0 * seconds, 1.0)
+  Camera { ..self, center: @center + gap * share, scale: @scale + (goal.scale - @scale) * share }
+}
+
+pub fn Camera.top_left(self) -> Point { @center - @size / (2.0 * @scale) }
+pub fn Camera.bottom_right(self) -> Point { @center + @size / (2.0 * @scale) }
+
+pub fn Camera.cell_under(self, pixel: Point) -> Cell? {
+  at = @top_left() + pixel / @scale
+  cell_at(try at.x.floor().to_int(), try at.y.floor().to_int())
+}
+
+// The columns that are on the screen, with one to spare on each side. They may be off the grid.
+pub fn Camera.columns(self) -> (Int, Int) {
+  (@top_left().x.floor().to_int_clamped() - 1, @bottom_right().x.ceil().to_int_clamped() + 1)
+}
