@@ -21,7 +21,7 @@ fn animate(canvas: HTMLCanvasElement) {
 
     size = point(F64(max(canvas.client_width, 1)), F64(max(canvas.client_height, 1)))
     @viewpoint = @viewpoint.toward(framing(game.colony, size), seconds)
-    _ = picture.paint(game.colony, @viewpoint)
+    _ = picture.paint(game.colony, game.wisps, @viewpoint)
   }
 }
 

@@ -10,6 +10,7 @@ import ./mound
 import ./shapes { Pen, glow, heart_of, ramp, rgb, surface }
 import ./sky
 import ./tunnels
+import ./wisps { Wisps, paint_haze }
 
 // The terrain takes thousands of shapes, so it's kept on hidden canvases, and only painted again
 // when a tile changes or the camera moves.
@@ -35,7 +36,7 @@ pub fn Scene.on(canvas: HTMLCanvasElement) -> Scene? {
 fn hidden_pen() -> Pen? { document.create_element("canvas").get_context("2d") }
 
 // Paints a frame, and returns the pen, which is left ready to draw more in the world's own units.
-pub fn Scene.paint(edit self, colony: Colony, camera: Camera) -> Pen {
+pub fn Scene.paint(edit self, colony: Colony, wisps: Wisps, camera: Camera) -> Pen {
   earth = colony.works.earth
   pixel_ratio = min(window.device_pixel_ratio, 2.0)
   if camera != @camera or pixel_ratio != @pixel_ratio or earth.tiles != @tiles {
@@ -49,6 +50,8 @@ pub fn Scene.paint(edit self, colony: Colony, camera: Camera) -> Pen {
   sky.paint(@screen, camera, colony.weather)
   copy_onto(@screen, @lit_terrain)
   copy_onto(@screen, @hollows)
+  paint_haze(@screen, colony.air, colony.weather.hours)
+  wisps.paint(@screen, colony.air)
   @screen
 }
 

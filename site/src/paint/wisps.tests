@@ -1,0 +1,24 @@
+import ../rules/grid { spot }
+import ../rules/mounds
+
+test "wisps go the way of the draft, and keep out of dead ends" {
+  air = mounds.grown().air
+  var wisps = Wisps(), seen_in_shaft = 0
+  for _ in 0..200 {
+    wisps.advance(0.1, air)
+    for wisp in wisps.all {
+      expect wisp.cell() != spot(-9, -3)
+      if wisp.cell() != spot(0, 3) { continue }
+      expect wisp.trail.last() == spot(0, 2)
+      seen_in_shaft += 1
+    }
+  }
+
+  expect seen_in_shaft > 0
+}
+
+test "a stuffy chamber has no wisps" {
+  var wisps = Wisps()
+  wisps.advance(3.0, mounds.founding().air)
+  expect wisps.all.is_empty()
+}
