@@ -6,6 +6,7 @@ import ../rules/earth { Earth, Tile }
 import ../rules/weather { Weather }
 import ./camera { Camera }
 import ./ground
+import ./life
 import ./mound
 import ./shapes { Pen, glow, heart_of, ramp, rgb, surface }
 import ./sky
@@ -51,6 +52,9 @@ pub fn Scene.paint(edit self, colony: Colony, wisps: Wisps, camera: Camera) -> P
   copy_onto(@screen, @lit_terrain)
   copy_onto(@screen, @hollows)
   paint_haze(@screen, colony.air, colony.weather.hours)
+  life.paint_gardens(@screen, colony)
+  life.paint_loose_pellets(@screen, earth)
+  for worker in colony.workers { life.paint_worker(@screen, worker, colony.weather.hours) }
   wisps.paint(@screen, colony.air)
   @screen
 }

@@ -131,7 +131,7 @@ fn Colony.feed(edit self, seconds: F64) {
 }
 
 pub fn Colony.hatch(edit self, at: Cell = queen_cell) {
-  @workers.push(Worker { at, pace: 0.8 + 0.4 * @rng.float() })
+  @workers.push(Worker { at, came_from: at, pace: 0.8 + 0.4 * @rng.float() })
   @seconds_of_plenty = 0.0
 }
 

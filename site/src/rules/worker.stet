@@ -21,6 +21,7 @@ table seconds_for(job: Job) -> F64 {
 
 pub data Worker {
   at: Cell,
+  came_from: Cell,
   // Workers differ a little in speed, so that they don't walk in a clump.
   pace: F64 = 1.0,
   job: Job = :rest,
@@ -34,11 +35,14 @@ pub data Worker {
 
 pub fn Worker.is_done(self) -> Bool { @route.is_empty() and @seconds_left <= 0.0 }
 
+pub fn Worker.share_of_job_left(self) -> F64 { @seconds_left / seconds_for(@job) }
+
 // Walks or works for a while.
 pub fn Worker.advance(edit self, seconds: F64, works: Works) {
   if not works.is_walkable(@at) or not works.is_walkable(@route.last() else @at) {
     // The way has been taken down, so it drops to a footing and thinks again.
-    self = Worker { at: works.landing(@at), pace: @pace, load: @load }
+    at = works.landing(@at)
+    self = Worker { at, came_from: at, pace: @pace, load: @load }
     return
   }
 
@@ -49,6 +53,7 @@ pub fn Worker.advance(edit self, seconds: F64, works: Works) {
 
   @stride += seconds * @pace * (if @job == :rest { strolling_speed } else { working_speed })
   if @stride >= 1.0 and @route.pop() is some(next) {
+    @came_from = @at
     @at = next
     @stride = if @route.is_empty() { 0.0 } else { @stride - 1.0 }
   }
