@@ -1,5 +1,32 @@
 @import "stet/look";
 
-@palette { color: #e8a04c; gray: warm }
+@palette { color: #f0a850; gray: warm }
 
-canvas { display: block; width: 100%; height: 100dvh }
+:root {
+  --font-heading: "Iowan Old Style", Palatino, Georgia, serif;
+  --earth: #1c1311;
+  --raised: #2b1c18;
+  --line: #45302a;
+  --faint: #bfa998;
+  --cream: #f7e9d4;
+  --amber: #ffb866;
+}
+
+body { background: var(--earth) }
+
+main {
+  display: grid;
+  grid-template:
+    "stage panel" minmax(0, 1fr)
+    "caption panel" auto
+    "tools panel" auto / minmax(0, 1fr) 21rem;
+  height: 100dvh;
+  color: var(--cream);
+}
+
+@media (max-width: 820px) {
+  main {
+    grid-template: "stage" max(18rem, min(62svh, 120vw)) "caption" "tools" "panel" / minmax(0, 1fr);
+    height: auto;
+  }
+}

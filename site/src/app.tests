@@ -1,12 +1,23 @@
-import test_tabs { css, open_tab, wait }
+import test_tabs { wait }
+import ./playing { color_of, draw, new_colony, picture }
 
 with test_tabs
 
 test "the sky is bright by day and dark by night" {
-  tab = open_tab("/")
-  tab.set_frame_rate(4)
-  wait(1s)
-  expect tab.color_at(css("canvas"), 5.0, 5.0).b > 180
+  tab = new_colony()
+  wait(4s)
+  expect tab.color_at(picture(), 5.0, 5.0).b > 180
   wait(28s)
-  expect tab.color_at(css("canvas"), 5.0, 5.0).b < 80
+  expect tab.color_at(picture(), 5.0, 5.0).b < 80
+}
+
+test "a tunnel and a wall appear where they were drawn" {
+  tab = new_colony()
+  wait(3s)
+  expect color_of(tab, -4, -2).r > 100 and color_of(tab, 0, 4).b > 180
+  draw(tab, [(-3, -2), (-5, -2)])
+  tab.press("2")
+  draw(tab, [(0, 3), (0, 4)])
+  wait(10s)
+  expect color_of(tab, -4, -2).g < 55 and color_of(tab, 0, 4).b < 100
 }

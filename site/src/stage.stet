@@ -1,9 +1,11 @@
 // The canvas, and the loop that moves the colony on and paints it.
 import browser
+import ./brush
 import ./game
 import ./paint/camera { Camera, framing }
+import ./paint/marks
 import ./paint/scene { Scene }
-import ./paint/shapes { point }
+import ./paint/shapes { Pen, Point, point }
 
 // A hidden tab gets no frames, so a longer gap than this isn't made up for.
 const longest_frame_ms = 250.0
@@ -19,12 +21,41 @@ fn animate(canvas: HTMLCanvasElement) {
     last_frame = now
     game.advance(seconds)
 
-    size = point(F64(max(canvas.client_width, 1)), F64(max(canvas.client_height, 1)))
-    @viewpoint = @viewpoint.toward(framing(game.colony, size), seconds)
-    _ = picture.paint(game.colony, game.wisps, @viewpoint)
+    move_camera(point(F64(max(canvas.client_width, 1)), F64(max(canvas.client_height, 1))), seconds)
+    paint_marks(picture.paint(game.colony, game.wisps, @viewpoint))
   }
 }
 
+fn move_camera(size: Point, seconds: F64) {
+  // The ground mustn't slide under a line that's being drawn.
+  if brush.line is not none and size == @viewpoint.size { return }
+  @viewpoint = @viewpoint.toward(framing(game.colony, size), seconds)
+}
+
+fn paint_marks(pen: Pen) {
+  tile = brush.tool.tile
+  marks.paint_reach(pen, @viewpoint, game.colony.reach(), game.colony.workers.size)
+  marks.paint_plans(pen, game.colony.works.plans, 0.85)
+  if brush.line is some(line) {
+    marks.paint_plans(pen, Map.of(line.cells, cell => (cell, tile)), 1.0)
+  }
+
+  if brush.cursor is some(cell) { marks.paint_cursor(pen, cell, tile) }
+}
+
 pub view Stage() {
-  <canvas role="img" aria-label="The mound" on.mount={await animate(element)}></canvas>
+  <div class="stage">
+    <canvas
+      role="application"
+      aria-label="The mound in cutaway. The arrow keys move the cursor, and Enter draws a tile."
+      tabindex="0"
+      on.mount={await animate(element)}
+      on.pointerdown={brush.press(event, @viewpoint)}
+      on.pointermove={brush.drag(event, @viewpoint)}
+      on.pointerup={brush.release(event)}
+      on.pointercancel={brush.cancel()}
+      on.pointerleave={brush.leave(event)}
+      on.keydown={brush.press_key(event)}
+    ></canvas>
+  </div>
 }

@@ -38,8 +38,10 @@ pub fn Camera.toward(self, goal: Camera, seconds: F64) -> Camera {
 pub fn Camera.top_left(self) -> Point { @center - @size / (2.0 * @scale) }
 pub fn Camera.bottom_right(self) -> Point { @center + @size / (2.0 * @scale) }
 
+pub fn Camera.point_under(self, pixel: Point) -> Point { @top_left() + pixel / @scale }
+
 pub fn Camera.cell_under(self, pixel: Point) -> Cell? {
-  at = @top_left() + pixel / @scale
+  at = @point_under(pixel)
   cell_at(try at.x.floor().to_int(), try at.y.floor().to_int())
 }
 

@@ -31,6 +31,9 @@ pub fn is_underground(cell: Cell) -> Bool { cell >= first_underground }
 // A cell that stands on the ground is at level 1, and the top row of soil is at level 0.
 pub fn level_of(cell: Cell) -> Int { sky_rows - row_of(cell) }
 
+// Each level is half a meter.
+pub fn meters(levels: Int) -> Text { "{F64(levels) / 2.0} m" }
+
 pub fn cell_at(column: Int, row: Int) -> Cell? {
   if 0 <= column < columns and 0 <= row < rows { row * columns + column } else { none }
 }
@@ -57,3 +60,4 @@ test "a neighbor is one step away, and never round the edge" (cell: Cell, side: 
 
 expect neighbors(0) == [1, columns]
 expect is_underground(spot(-20, 0)) and not is_underground(spot(20, 1))
+expect meters(4) == "2 m" and meters(5) == "2.5 m"

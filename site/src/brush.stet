@@ -1,0 +1,81 @@
+// The player's tool, where they're pointing it, and what they've drawn but not yet let go of.
+import ./game
+import ./paint/camera { Camera }
+import ./paint/shapes { point }
+import ./rules/earth { Tile }
+import ./rules/grid { Cell, Side, neighbor }
+import ./rules/stroke { Stroke }
+import ./rules/works { queen_cell }
+
+pub table Tool | label: Str | key: Str | tile: Tile {
+  tunnel       | "Tunnel"   | "1"      | :tunnel
+  wall         | "Wall"     | "2"      | :wall
+  garden       | "Garden"   | "3"      | :garden
+  erase        | "Erase"    | "4"      | :sky
+}
+
+pub var tool = Tool.tunnel
+pub var cursor: Cell? = none
+pub var line: Stroke? = none
+
+// The finger or mouse that's drawing the line. Others are ignored until it lets go.
+var pointer_id = 0
+
+pub fn choose(choice: Tool) { @tool = choice }
+
+pub fn press(event: PointerEvent, camera: Camera) {
+  if event.button != 0 or (@line is not none and event.id != @pointer_id) { return }
+  @cursor = camera.cell_under(point(event.x, event.y))
+  @line = @cursor.map(cell => Stroke(cell))
+  @pointer_id = event.id
+}
+
+pub fn drag(event: PointerEvent, camera: Camera) {
+  pixel = point(event.x, event.y)
+  if edit @line is some(drawn) {
+    if event.id != @pointer_id { return }
+    at = camera.point_under(pixel)
+    drawn.extend_to(at.x, at.y)
+  }
+
+  @cursor = if @line is some(drawn) { drawn.tip() } else { camera.cell_under(pixel) }
+}
+
+pub fn release(event: PointerEvent) {
+  if event.id != @pointer_id { return }
+  drawn = @line.take() else return
+  game.plan(drawn.cells, @tool.tile)
+}
+
+pub fn cancel() { @line = none }
+
+// A finger leaves as soon as it lifts, and its owner still wants to read about the cell.
+pub fn leave(event: PointerEvent) {
+  if not event.touch { @cursor = none }
+}
+
+table side_for(key: Str) -> Side? {
+  "ArrowUp"    => :up
+  "ArrowRight" => :right
+  "ArrowDown"  => :down
+  "ArrowLeft"  => :left
+  else         => none
+}
+
+// The arrows move the cursor, and draw if Shift is held. Enter or Space draws one tile.
+pub fn press_key(event: KeyEvent) {
+  if event.ctrl or event.alt or event.meta { return }
+  from = @cursor else queen_cell
+  if side_for(event.key) is some(side) {
+    to = neighbor(from, side) else from
+    @cursor = to
+    if event.shift { game.plan([to], @tool.tile) }
+  } else if event.key is "Enter" | " " {
+    @cursor = from
+    if not event.repeat { game.plan([from], @tool.tile) }
+  } else {
+    return
+  }
+
+  event.prevent_default()
+}

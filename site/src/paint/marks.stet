@@ -1,0 +1,90 @@
+// What's drawn over the picture for the player: plans, the cursor and the workers' reach.
+import browser
+import ../rules/earth { Tile }
+import ../rules/grid { Cell, Side, meters, neighbor, sky_rows }
+import ./camera { Camera }
+import ./shapes { Pen, add_line, add_oval, center_of, corner_of, point, stroke, surface }
+
+table chalk_for(tile: Tile) -> Str {
+  :tunnel       => "#ffffff"
+  :garden       => "#c4f582"
+  :wall         => "#ffb866"
+  :sky or :soil => "#ff6b6b"
+}
+
+pub fn paint_plans(pen: Pen, plans: Map<Cell, Tile>, opacity: F64) {
+  pen.global_alpha = opacity
+  paint_joins(pen, plans)
+  for cell, tile in plans {
+    pen.begin_path()
+    add_symbol(pen, cell, tile)
+    pen.fill_style = "rgba(34,17,15,0.45)"
+    pen.fill()
+    stroke(pen, 0.11, "rgba(34,17,15,0.45)")
+    stroke(pen, 0.055, chalk_for(tile))
+  }
+
+  pen.global_alpha = 1
+}
+
+// A band runs along the planned tunnels, so that a gap in them is easy to see.
+fn paint_joins(pen: Pen, plans: Map<Cell, Tile>) {
+  pen.begin_path()
+  for cell, tile in plans {
+    for side in [Side.right, :down] {
+      next = neighbor(cell, side) else continue
+      if tile.is_hollow() and plans.get(next)?.is_hollow() == true {
+        add_line(pen, center_of(cell), center_of(next))
+      }
+    }
+  }
+
+  stroke(pen, 0.5, "rgba(34,17,15,0.3)")
+}
+
+fn add_symbol(pen: Pen, cell: Cell, tile: Tile) {
+  at = center_of(cell)
+  match tile {
+    :tunnel => add_oval(pen, at, 0.18, 0.18)
+    :garden => add_oval(pen, at, 0.4, 0.36)
+    :wall => pen.round_rect(at.x - 0.34, at.y - 0.34, 0.68, 0.68, 0.14)
+    :sky | :soil => {
+      for arm in [point(0.26, 0.26), point(0.26, -0.26)] { add_line(pen, at - arm, at + arm) }
+    }
+  }
+}
+
+pub fn paint_cursor(pen: Pen, cell: Cell, tile: Tile) {
+  at = corner_of(cell)
+  pen.begin_path()
+  pen.round_rect(at.x, at.y, 1, 1, 0.2)
+  stroke(pen, 0.1, "rgba(34,17,15,0.4)")
+  stroke(pen, 0.05, chalk_for(tile))
+}
+
+pub fn paint_reach(pen: Pen, camera: Camera, reach: Int, workers: Int) {
+  (left, right, y) = (camera.top_left().x, camera.bottom_right().x, surface - F64(reach))
+  pixel = 1.0 / camera.scale
+  pen.save()
+  pen.set_line_dash([5.0 * pixel, 7.0 * pixel])
+  pen.begin_path()
+  add_line(pen, point(left, y), point(right, y))
+  stroke(pen, 1.5 * pixel, "rgba(255,255,255,0.65)")
+
+  label = if reach == sky_rows {
+    "Full height, {meters(reach)}"
+  } else {
+    "{workers} workers reach {meters(reach)}"
+  }
+
+  pen.translate(left, y)
+  pen.scale(pixel, pixel)
+  pen.font = "600 12px system-ui, sans-serif"
+  pen.begin_path()
+  pen.round_rect(12, -11, pen.measure_text(label).width + 20.0, 22, 11)
+  pen.fill_style = "#2b1c18"
+  pen.fill()
+  pen.fill_style = "#f7e9d4"
+  pen.fill_text(label, 22, 4)
+  pen.restore()
+}

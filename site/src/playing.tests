@@ -1,0 +1,40 @@
+// Steps that the page tests share.
+import test_tabs { BrowserTab, TestColor, css, open_tab, wait }
+
+pub fn picture() -> Text { css("canvas") }
+
+// Opens the page on a new colony. A low frame rate makes the long waits quick.
+pub fn new_colony() -> BrowserTab {
+  tab = open_tab("/")
+  tab.set_frame_rate(4)
+  wait(500ms)
+  tab
+}
+
+// Where a cell is on the canvas. The first view fits 15 cells by 13, and is centered on the cell
+// that's -1 across, at level 1.
+pub fn pixel_of(tab: BrowserTab, across: Int, level: Int) -> (F64, F64) {
+  box = tab.bounding_box(picture())
+  scale = min(box.width / 15.0, box.height / 13.0)
+  (box.width / 2.0 + F64(across + 1) * scale, box.height / 2.0 - F64(level - 1) * scale)
+}
+
+pub fn point_at(tab: BrowserTab, across: Int, level: Int) {
+  (x, y) = pixel_of(tab, across, level)
+  tab.point_at(picture(), x, y)
+}
+
+pub fn color_of(tab: BrowserTab, across: Int, level: Int) -> TestColor {
+  (x, y) = pixel_of(tab, across, level)
+  tab.color_at(picture(), x, y)
+}
+
+// Drags through some cells, each given as how far across it is and its level.
+pub fn draw(tab: BrowserTab, cells: [(Int, Int)]) {
+  for i, (across, level) in cells {
+    point_at(tab, across, level)
+    if i == 0 { tab.pointer_down() }
+  }
+
+  tab.pointer_up()
+}
