@@ -1,6 +1,7 @@
 // A game about building a termite mound whose chimneys air its gardens.
 import widgets/shortcuts { Command }
 import ./brush { Tool }
+import ./caption { Caption }
 import ./stage { Stage }
 import ./toolbar { Toolbar }
 
@@ -25,6 +26,7 @@ fn run_shortcut(event: KeyEvent) {
 view Page() {
   <main class="dark" on.keydown={run_shortcut(event)}>
     <Stage/>
+    <Caption/>
     <Toolbar/>
   </main>
 }

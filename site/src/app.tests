@@ -18,6 +18,9 @@ test "a tunnel and a wall appear where they were drawn" {
   draw(tab, [(-3, -2), (-5, -2)])
   tab.press("2")
   draw(tab, [(0, 3), (0, 4)])
+
+  // Lines are drawn from a wall that the pointer is on, and would hide its color.
+  tab.hover("Wall")
   wait(10s)
   expect color_of(tab, -4, -2).g < 55 and color_of(tab, 0, 4).b < 100
 }

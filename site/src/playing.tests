@@ -38,3 +38,14 @@ pub fn draw(tab: BrowserTab, cells: [(Int, Int)]) {
 
   tab.pointer_up()
 }
+
+// What the caption says when the pointer is on a cell.
+pub fn caption_at(tab: BrowserTab, across: Int, level: Int) -> Text {
+  point_at(tab, across, level)
+  tab.texts(css(".caption")).join("")
+}
+
+// The first part of the caption for each of some cells.
+pub fn names_at(tab: BrowserTab, cells: [(Int, Int)]) -> List<Text> {
+  cells.map(((across, level)) => "{caption_at(tab, across, level).cut_text(" · ").0}")
+}

@@ -10,3 +10,20 @@ canvas {
   touch-action: none;
   user-select: none;
 }
+
+.standstill {
+  position: absolute;
+  inset: auto 0.75rem 0.6rem;
+  display: flex;
+  justify-content: center;
+  pointer-events: none;
+}
+
+.standstill p {
+  padding: 0.35rem 0.9rem;
+  border-radius: 1rem;
+  background: var(--amber);
+  color: var(--earth);
+  font-size: 0.85rem;
+  font-weight: 600;
+}

@@ -1,5 +1,6 @@
 // The canvas, and the loop that moves the colony on and paints it.
 import browser
+import ./rules/holdups { standstill }
 import ./brush
 import ./game
 import ./paint/camera { Camera, framing }
@@ -40,10 +41,15 @@ fn paint_marks(pen: Pen) {
     marks.paint_plans(pen, Map.of(line.cells, cell => (cell, tile)), 1.0)
   }
 
-  if brush.cursor is some(cell) { marks.paint_cursor(pen, cell, tile) }
+  if brush.cursor is some(cell) {
+    marks.paint_origins(pen, game.colony.works.earth, cell)
+    marks.paint_cursor(pen, cell, tile)
+  }
 }
 
 pub view Stage() {
+  live holdup = standstill(game.colony)
+
   <div class="stage">
     <canvas
       role="application"
@@ -57,5 +63,8 @@ pub view Stage() {
       on.pointerleave={brush.leave(event)}
       on.keydown={brush.press_key(event)}
     ></canvas>
+    <div class="standstill" role="status">
+      if @holdup is some(reason) { <p>{reason.advice}</p> }
+    </div>
   </div>
 }

@@ -1,9 +1,9 @@
 // What's drawn over the picture for the player: plans, the cursor and the workers' reach.
 import browser
-import ../rules/earth { Tile }
+import ../rules/earth { Earth, Tile, origin }
 import ../rules/grid { Cell, Side, meters, neighbor, sky_rows }
 import ./camera { Camera }
-import ./shapes { Pen, add_line, add_oval, center_of, corner_of, point, stroke, surface }
+import ./shapes { Pen, add_line, add_oval, center_of, corner_of, heart_of, point, stroke, surface }
 
 table chalk_for(tile: Tile) -> Str {
   :tunnel       => "#ffffff"
@@ -60,6 +60,19 @@ pub fn paint_cursor(pen: Pen, cell: Cell, tile: Tile) {
   pen.round_rect(at.x, at.y, 1, 1, 0.2)
   stroke(pen, 0.1, "rgba(34,17,15,0.4)")
   stroke(pen, 0.05, chalk_for(tile))
+}
+
+// Traces a wall's pellets back to the holes that they came from.
+pub fn paint_origins(pen: Pen, earth: Earth, cell: Cell) {
+  if earth.tiles[cell] != :wall { return }
+  pen.begin_path()
+  for pellet in earth.pellets_at(cell) {
+    hole = heart_of(origin(pellet))
+    add_line(pen, center_of(cell), hole)
+    add_oval(pen, hole, 0.42, 0.42)
+  }
+
+  stroke(pen, 0.04, "rgba(255,233,196,0.8)")
 }
 
 pub fn paint_reach(pen: Pen, camera: Camera, reach: Int, workers: Int) {

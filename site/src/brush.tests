@@ -1,0 +1,61 @@
+import test_tabs { css, wait }
+import ./playing { draw, names_at, new_colony, picture, pixel_of, point_at }
+
+with test_tabs
+
+test "each tool plans its own tile along the whole line, and no further" {
+  tab = new_colony()
+  for (label, level) in [("Garden", 1), ("Wall", 2), ("Tunnel", 3)] {
+    tab.click(label)
+    expect tab.attribute(label, "aria-pressed") == "true"
+    draw(tab, [(3, level), (5, level)])
+  }
+
+  expect names_at(tab, [(3, 1), (4, 2), (5, 3), (6, 3)])
+    == ["Planned garden", "Planned wall", "Planned tunnel", "Open air"]
+}
+
+test "Escape drops a line that's half drawn" {
+  tab = new_colony()
+  point_at(tab, 3, -3)
+  tab.pointer_down()
+  point_at(tab, 5, -3)
+  tab.press("escape")
+  point_at(tab, 6, -3)
+  tab.pointer_up()
+  expect names_at(tab, [(3, -3), (6, -3)]) == ["Soil", "Soil"]
+}
+
+test "a line that's let go outside the picture ends there" {
+  tab = new_colony()
+  draw(tab, [(4, -4), (4, -6)])
+  expect names_at(tab, [(4, -4), (5, -4)]) == ["Planned tunnel", "Soil"]
+}
+
+test "a finger draws too" {
+  tab = new_colony()
+  ((x, y), (end_x, _)) = (pixel_of(tab, 3, -4), pixel_of(tab, 5, -4))
+  tab.finger_down(picture(), x, y)
+  tab.finger_move(picture(), end_x, y)
+  tab.finger_up()
+  expect tab.texts(css(".caption b")) == ["Planned tunnel"]
+  expect names_at(tab, [(4, -4)]) == ["Planned tunnel"]
+}
+
+test "the keyboard moves the cursor from the queen, and draws" {
+  tab = new_colony()
+  for key in ["down", "enter", "right", "shift+right"] { tab.press_in(picture(), key) }
+  expect names_at(tab, [(0, -3), (1, -3), (2, -3)]) == ["Planned tunnel", "Soil", "Planned tunnel"]
+}
+
+test "erasing cancels a plan, and erasing again takes the wall down" {
+  tab = new_colony()
+  draw(tab, [(0, 3)])
+  tab.click("Erase")
+  draw(tab, [(0, 3), (0, 2)])
+  expect names_at(tab, [(0, 3), (0, 2)]) == ["Open air", "Wall"]
+  draw(tab, [(0, 3), (0, 2)])
+  expect names_at(tab, [(0, 2)]) == ["To be taken down"]
+  wait(6s)
+  expect names_at(tab, [(0, 2)]) == ["Open air"]
+}

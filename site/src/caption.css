@@ -1,0 +1,14 @@
+/* The height is fixed, so that a longer caption doesn't resize the picture under the pointer. */
+.caption {
+  grid-area: caption;
+  align-content: center;
+  height: 2.3rem;
+  margin: 0.25rem 0.75rem -0.35rem;
+  color: var(--faint);
+  font-size: 0.85rem;
+  font-variant-numeric: tabular-nums;
+  line-height: 1.25;
+  text-align: center;
+}
+
+b { color: var(--cream) }
