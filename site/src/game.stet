@@ -7,8 +7,17 @@ import ./rules/mounds
 pub var colony = mounds.founding()
 pub var wisps = Wisps()
 
+pub var is_paused = false
+pub var is_fast = false
+
+pub fn toggle_pause() { @is_paused = not @is_paused }
+pub fn toggle_fast() { @is_fast = not @is_fast }
+
 pub fn advance(seconds: F64) {
-  @colony.advance(seconds)
+  if @is_paused { return }
+  @colony.advance(if @is_fast { 3.0 * seconds } else { seconds })
+
+  // The wisps keep their own pace, since they'd be a blur at triple speed.
   @wisps.advance(seconds, @colony.air)
 }
 

@@ -3,9 +3,10 @@ import test_tabs { BrowserTab, TestColor, css, open_tab, wait }
 
 pub fn picture() -> Text { css("canvas") }
 
-// Opens the page on a new colony. A low frame rate makes the long waits quick.
+// Opens the page on a new colony. A small window and a low frame rate make the long waits quick.
 pub fn new_colony() -> BrowserTab {
   tab = open_tab("/")
+  tab.resize(900, 600)
   tab.set_frame_rate(4)
   wait(500ms)
   tab
@@ -49,3 +50,22 @@ pub fn caption_at(tab: BrowserTab, across: Int, level: Int) -> Text {
 pub fn names_at(tab: BrowserTab, cells: [(Int, Int)]) -> List<Text> {
   cells.map(((across, level)) => "{caption_at(tab, across, level).cut_text(" · ").0}")
 }
+
+// Draws the loop that the first goal suggests.
+pub fn draw_first_loop(tab: BrowserTab) {
+  tab.click("Wall")
+  draw(tab, [(-1, 2), (-1, 3)])
+  draw(tab, [(1, 2), (1, 3)])
+  tab.click("Tunnel")
+  draw(tab, [(0, -1), (0, 4), (2, 4), (2, -1)])
+}
+
+// These are the workers, how many there's food for, the gardens and the height.
+pub fn figures(tab: BrowserTab) -> List<Text> { tab.texts(css(".figures dd")) }
+
+// These are the pellets that are dug, built in, carried and spare.
+pub fn ledger(tab: BrowserTab) -> List<Int> {
+  tab.texts(css(".ledger b")).map(text => text.to_int() else panic("{text} isn't a number"))
+}
+
+pub fn time_shown(tab: BrowserTab) -> Text { tab.texts(css(".clock span")).join("") }

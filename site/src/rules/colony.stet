@@ -2,6 +2,7 @@
 import random { Rng }
 import ./air { Air }
 import ./blueprint { heap_cell }
+import ./breaths { Breaths }
 import ./chores { survey }
 import ./earth { Earth }
 import ./gardens { Gardens }
@@ -30,6 +31,7 @@ pub data Colony {
   air: Air,
   gardens: Gardens = Gardens(),
   workers: List<Worker> = [],
+  breaths: Breaths = Breaths {},
   weather: Weather = Weather { hours: first_morning },
   // How long there has been food to spare, or if it's negative, how long it has been short.
   seconds_of_plenty: F64 = 0.0,
@@ -64,6 +66,7 @@ fn Colony.step(edit self, seconds: F64) {
   @weather = @weather.after(seconds)
   @work(seconds)
   @breathe(seconds)
+  @breaths.record(@air, @weather)
   @feed(seconds)
 }
 
