@@ -14,6 +14,8 @@
 
 body { background: var(--earth) }
 
+.toasts { --toasts-inset: 0.6rem auto auto 0.6rem }
+
 main {
   display: grid;
   grid-template:
@@ -21,6 +23,7 @@ main {
     "caption panel" auto
     "tools panel" auto / minmax(0, 1fr) 21rem;
   height: 100dvh;
+  background: var(--earth);
   color: var(--cream);
 }
 

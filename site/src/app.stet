@@ -1,5 +1,7 @@
 // A game about building a termite mound whose chimneys air its gardens.
+import widgets/dialog
 import widgets/shortcuts { Command }
+import widgets/toasts
 import widgets/tooltips
 import ./brush { Tool }
 import ./caption { Caption }
@@ -41,6 +43,8 @@ view Page() {
     <Caption/>
     <Toolbar/>
     <Panel/>
+    <dialog.ConfirmDialog/>
+    <toasts.ToastList/>
     <tooltips.Tooltips/>
   </main>
 }

@@ -8,7 +8,7 @@ aside {
   border-inline-start: 1px solid var(--line);
 }
 
-h1 { font-size: 1.45rem; font-weight: 500 }
+h1 { margin: 0; font-size: 1.45rem; font-weight: 500 }
 
 aside :global(h2) {
   margin-bottom: 0.35rem;
@@ -35,3 +35,5 @@ dd { color: var(--cream); font-size: 1.4rem; font-weight: 600; line-height: 1.2 
 
 .legend { align-items: center }
 .legend i { flex: 1; height: 0.35rem; border-radius: 1rem; background: linear-gradient(90deg, #ff5c9e, #ffd866, #63f5d2) }
+
+footer { display: flex; justify-content: space-between; margin-top: auto; font-size: 0.85rem }

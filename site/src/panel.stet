@@ -1,11 +1,14 @@
 // The column beside the picture, with the colony's figures.
+import widgets/dialog
 import ./chart { Chart }
 import ./game
+import ./guide { Guide }
 import ./rules/grid { meters }
 
 pub view Panel() {
   <aside>
     <h1>"A Mound That Breathes"</h1>
+    <Guide/>
     <Figures/>
     <Chart/>
     <section>
@@ -13,7 +16,25 @@ pub view Panel() {
       <p class="legend"><span>"stale"</span><i></i><span>"fresh"</span></p>
     </section>
     <Pellets/>
+    <footer>
+      if not game.is_visiting {
+        <button class="link" on.click={game.visit_grown_mound()}>"Grown mound"</button>
+        <button class="link" on.click={await ask_to_start_over()}>"Start over"</button>
+      }
+    </footer>
   </aside>
+}
+
+fn ask_to_start_over() {
+  detail = "You'll begin again with one chamber."
+  if await dialog.confirm(
+    "Abandon this mound?",
+    detail: detail,
+    accept: "Abandon it",
+    is_destructive: true,
+  ) {
+    game.start_over()
+  }
 }
 
 view Figures() {

@@ -8,6 +8,7 @@ pub fn new_colony() -> BrowserTab {
   tab = open_tab("/")
   tab.resize(900, 600)
   tab.set_frame_rate(4)
+  tab.click("Start your own colony")
   wait(500ms)
   tab
 }

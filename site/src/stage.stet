@@ -36,7 +36,8 @@ fn move_camera(size: Point, seconds: F64) {
 fn paint_marks(pen: Pen) {
   tile = brush.tool.tile
   marks.paint_reach(pen, @viewpoint, game.colony.reach(), game.colony.workers.size)
-  marks.paint_plans(pen, game.colony.works.plans, 0.85)
+  marks.paint_plans(pen, Map.of(game.suggestion, entry => entry), 0.4)
+  marks.paint_plans(pen, game.colony.works.plans, 0.95)
   if brush.line is some(line) {
     marks.paint_plans(pen, Map.of(line.cells, cell => (cell, tile)), 1.0)
   }

@@ -32,6 +32,7 @@ pub data Colony {
   gardens: Gardens = Gardens(),
   workers: List<Worker> = [],
   breaths: Breaths = Breaths {},
+  goals_met: Int = 0,
   weather: Weather = Weather { hours: first_morning },
   // How long there has been food to spare, or if it's negative, how long it has been short.
   seconds_of_plenty: F64 = 0.0,

@@ -1,0 +1,68 @@
+// What the player is asked to do, in order. A goal that has been met stays met.
+import ./colony { Colony }
+import ./grid { level_of, meters }
+
+pub type Measure = drafty_gardens | workers | breathing_height
+
+pub data Goal { title: Text, advice: Text, measure: Measure, needed: Int }
+
+pub const goals: List<Goal> = [
+  Goal {
+    title: "Get a draft to a garden",
+    advice: "Air only moves round a loop. Trace the faint circles with Tunnel and the squares with Wall, to make one thin chimney and one sheltered shaft.",
+    measure: :drafty_gardens,
+    needed: 1,
+  },
+  Goal {
+    title: "Raise 18 workers",
+    advice: "A garden in fresh air feeds four workers, but a dead end gets no draft. Run a loop through the other garden too. Dig below to earn the pellets.",
+    measure: :workers,
+    needed: 18,
+  },
+  Goal {
+    title: "Raise 34 workers",
+    advice: "Draw more gardens, right in the path of the air. Workers plant the freshest empty chamber first, and every four workers can build one tile higher.",
+    measure: :workers,
+    needed: 34,
+  },
+  Goal {
+    title: "Breathe at 5 m",
+    advice: "A taller chimney pulls harder and lets in more fresh air. Carry a loop higher, and wall off its old top so that the air can't take a short cut.",
+    measure: :breathing_height,
+    needed: 10,
+  },
+  Goal {
+    title: "Breathe at 9 m",
+    advice: "Each garden uses up some of the air for the next. Where the wisps turn pink, add a chimney, or raise a second turret with a loop of its own.",
+    measure: :breathing_height,
+    needed: 18,
+  },
+  Goal {
+    title: "Raise 120 workers",
+    advice: "That takes 28 gardens in fresh air. The draft turns round at dusk, so the last garden in line by day is the first by night.",
+    measure: :workers,
+    needed: 120,
+  },
+]
+
+pub fn Goal.progress(self, colony: Colony) -> Int {
+  air = colony.air
+  match @measure {
+    :drafty_gardens => colony.gardens.crops.count((cell, _) => air.draft_at(cell) > 0)
+    :workers => colony.workers.size
+    :breathing_height => {
+      highest = air.pockets.first_where(pocket => air.draft_at(pocket.cell) > 0) else return 0
+      max(level_of(highest.cell), 0)
+    }
+  }
+}
+
+pub fn Goal.is_met(self, colony: Colony) -> Bool { @progress(colony) >= @needed }
+
+pub fn Goal.tally(self, progress: Int) -> Text {
+  if @measure == :breathing_height {
+    "{meters(progress)} of {meters(@needed)}"
+  } else {
+    "{progress} of {@needed}"
+  }
+}

@@ -1,0 +1,49 @@
+import ./blueprint { read_drawing }
+import ./mounds
+
+// Three turrets, with a quarry under them.
+const cathedral = """
+  ..............ooooo..............
+  ..............o#o#o..............
+  ..............o#o#o..............
+  ..............o#o#o..............
+  ..............o#o#o..............
+  ..............o#o#o..............
+  ..............o#o#o..............
+  ..............o#o#o..............
+  ..............o#o#o..............
+  ..............o#o#o..............
+  ..............o#o#o..............
+  ..............o#o#o..............
+  ..............o#o#o..............
+  ..............o#o#o..............
+  ..ooooo.......ooooo.....ooooo....
+  ..o#o#o.......o#o#o.....o#o#o....
+  ..o#o#o.......o#o#o.....o#o#o....
+  ..o#o#o.......o#o#o.....o#o#o....
+  ---------------------------------
+  ..g.g.g.......g.g.g.....g.g.g....
+  ..g.g.g.......g.g.g.....g.g.g....
+  ..ggggg.......ggogg.....ggggg....
+  ................o................
+  ooooooooooooooooooooooooooooooooo
+  ooooooooooooooooooooooooooooooooo
+  """
+
+test "the game can be won from its first chamber, with the goals in order" {
+  set_time_limit(120s)
+  var colony = mounds.founding()
+  for (cell, tile) in read_drawing(cathedral) { colony.works.plan(cell, tile) }
+  expect not goals.any(goal => goal.is_met(colony))
+  for goal in goals {
+    while not goal.is_met(colony) {
+      colony.advance(1.0)
+      expect colony.weather.day() <= 10
+    }
+  }
+}
+
+test "a height only counts if the air moves up there" {
+  // The grown mound is 16 tiles high, and the top one is a wall.
+  expect goals[4].tally(goals[4].progress(mounds.grown())) == "7.5 m of 9 m"
+}
