@@ -1,4 +1,5 @@
 // The colony that's on show, and all the ways in which the player can change it.
+import storage
 import widgets/toasts
 import ./paint/wisps { Wisps }
 import ./rules/blueprint { read_drawing }
@@ -7,14 +8,20 @@ import ./rules/earth { Tile }
 import ./rules/goals { goals }
 import ./rules/grid { Cell }
 import ./rules/mounds
+import ./rules/saved { Saved }
 
-pub var colony = mounds.grown()
+const seconds_between_saves = 3.0
+
+live store = storage.slot<Saved?>("colony", none, on.outside_change: follow_other_tab())
+var unsaved_seconds = 0.0
+
+pub var colony = saved_colony() else mounds.grown()
 pub var wisps = Wisps()
 pub var is_paused = false
 pub var is_fast = false
 
 // While the player visits the grown mound, their own colony waits here, if they have one yet.
-pub var is_visiting = true
+pub var is_visiting = saved_colony() is none
 var home: Colony? = none
 pub live has_home = @home is not none
 
@@ -36,7 +43,11 @@ pub fn advance(seconds: F64) {
 
   // The wisps keep their own pace, since they'd be a blur at triple speed.
   @wisps.advance(seconds, @colony.air)
-  if not @is_visiting { check_goal() }
+  if @is_visiting { return }
+
+  check_goal()
+  @unsaved_seconds += seconds
+  if @unsaved_seconds >= seconds_between_saves { save() }
 }
 
 fn check_goal() {
@@ -46,21 +57,19 @@ fn check_goal() {
   toasts.show("Goal met: {goal.title}", kind: :success)
 }
 
-// Asks for a tile at each of some cells. Asking for sky erases them.
 pub fn plan(cells: [Cell], tile: Tile) {
-  if tile == :sky {
-    @colony.works.erase(cells)
-  } else {
-    for cell in cells { @colony.works.plan(cell, tile) }
-  }
+  @colony.works.draw(cells, tile)
+  save()
 }
 
 pub fn accept_suggestion() {
   for (cell, tile) in first_loop { @colony.works.plan(cell, tile) }
+  save()
 }
 
 pub fn visit_grown_mound() {
   if @is_visiting { return }
+  save()
   @home = @colony
   @is_visiting = true
   show(mounds.grown())
@@ -78,4 +87,29 @@ fn show(take next: Colony) {
   @colony = next
   @wisps = Wisps()
   @is_paused = false
+  save()
+}
+
+fn saved_colony() -> Colony? { @store.value?.restore() }
+
+fn save() {
+  if @is_visiting { return }
+  @store.set(Saved.of(@colony))
+  @unsaved_seconds = 0.0
+}
+
+// Only one tab runs the colony at a time, or each would keep saving over the other's work.
+fn follow_other_tab() {
+  theirs = saved_colony() else return
+  if @is_visiting {
+    @home = theirs
+    return
+  }
+
+  if not @is_paused {
+    toasts.show("Paused, since your colony is open in another tab.")
+  }
+
+  @colony = theirs
+  @is_paused = true
 }

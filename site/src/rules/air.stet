@@ -63,6 +63,8 @@ pub fn Air.fit_to(edit self, tiles: [Tile]) {
   @pockets = find_pockets(tiles)
 }
 
+pub fn Air.set_freshness(edit self, cell: Cell, share: F64) { @freshness[cell] = share }
+
 // Uses up a share of the fresh air in one cell.
 pub fn Air.breathe(edit self, cell: Cell, share: F64) { @freshness[cell] /= 1.0 + share }
 

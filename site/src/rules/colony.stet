@@ -134,7 +134,12 @@ fn Colony.feed(edit self, seconds: F64) {
   if @seconds_of_plenty <= -seconds_to_starve { @starve() }
 }
 
-pub fn Colony.hatch(edit self, at: Cell = queen_cell) {
+pub fn Colony.hatch_anywhere(edit self) {
+  cell = @rng.choice(@air.pockets)?.cell else queen_cell
+  @hatch(cell)
+}
+
+fn Colony.hatch(edit self, at: Cell = queen_cell) {
   @workers.push(Worker { at, came_from: at, pace: 0.8 + 0.4 * @rng.float() })
   @seconds_of_plenty = 0.0
 }

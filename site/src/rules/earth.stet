@@ -2,6 +2,7 @@
 //
 // No pellet is ever made or destroyed. Each has a number, which says where it was first buried, and
 // is in exactly one place.
+import json { Json }
 import ./grid { Cell, cell_count, first_underground, is_underground }
 
 pub const pellets_per_hole = 4
@@ -13,6 +14,8 @@ pub type Place = buried | carried | at(Cell)
 
 // Soil is ground that has never been dug. A hole that's filled in again is a wall.
 pub type Tile = sky | soil | wall | tunnel | garden
+
+pub Tile is Json
 
 pub fn Tile.is_hollow(self) -> Bool { self is :tunnel | :garden }
 pub fn Tile.is_made(self) -> Bool { self is :wall | :tunnel | :garden }

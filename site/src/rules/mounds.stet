@@ -65,10 +65,7 @@ pub fn grown() -> Colony {
   colony.gardens = Gardens(Map.of(chambers, ((cell, _)) => (cell, 0.5)))
   colony.weather.hours = 9.0
   for _ in 0..120 { colony.breathe(0.5) }
-  while colony.workers.size < colony.workers_fed() {
-    pocket = colony.rng.choice(colony.air.pockets) else break
-    colony.hatch(pocket.cell)
-  }
+  while colony.workers.size < colony.workers_fed() { colony.hatch_anywhere() }
 
   colony
 }

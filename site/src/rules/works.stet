@@ -21,6 +21,12 @@ pub fn Works.refusal(self, cell: Cell, tile: Tile) -> Refusal? {
   none
 }
 
+// Asks for a tile at each of some cells. Asking for sky erases them.
+pub fn Works.draw(edit self, cells: [Cell], tile: Tile) {
+  if tile == :sky { return @erase(cells) }
+  for cell in cells { @plan(cell, tile) }
+}
+
 pub fn Works.plan(edit self, cell: Cell, tile: Tile) {
   require tile.is_made()
 

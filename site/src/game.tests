@@ -1,0 +1,56 @@
+import test_tabs { open_tab, wait }
+import ./playing { draw, figures, ledger, names_at, new_colony, time_shown }
+
+with test_tabs
+
+test "a reload keeps the tunnels, the time, and a plan that has only just been drawn" {
+  tab = new_colony()
+  draw(tab, [(-3, -2), (-4, -2)])
+  wait(10s)
+  draw(tab, [(4, -4)])
+  tab.reload()
+  wait(250ms)
+  expect names_at(tab, [(-4, -2), (4, -4)]) == ["Tunnel", "Planned tunnel"]
+  expect ledger(tab)[0] == 36 and time_shown(tab) == "Day 1, 12:00"
+}
+
+test "the workers' progress is saved without the player doing anything" {
+  tab = new_colony()
+  draw(tab, [(-3, -2)])
+  wait(10s)
+  tab.reload()
+  expect ledger(tab)[0] == 32
+}
+
+test "drawing on the grown mound never overwrites the player's own" {
+  tab = new_colony()
+  tab.click("Grown mound")
+  draw(tab, [(4, -4)])
+  wait(4s)
+  tab.reload()
+  expect figures(tab)[3] == "1 m"
+}
+
+test "a save that can't be read is treated as a first visit" {
+  tab = open_tab("/")
+  tab.store(:local, "colony", `{"tiles": 7}`)
+  tab.reload()
+  tab.click("Start your own colony")
+  expect ledger(tab) == [28, 18, 0, 10]
+}
+
+test "of two tabs, one pauses and follows the other, so that neither loses the other's work" {
+  first = new_colony()
+  second = open_tab("/")
+  second.resize(900, 600)
+  second.set_frame_rate(4)
+  wait(500ms)
+  draw(second, [(4, -4)])
+  wait(500ms)
+  expect first.attribute("Pause", "aria-pressed") == "true"
+  draw(first, [(-4, -4)])
+  wait(4s)
+  for tab in [first, second] {
+    expect names_at(tab, [(4, -4), (-4, -4)]) == ["Planned tunnel", "Planned tunnel"]
+  }
+}

@@ -1,0 +1,92 @@
+// What's kept of a colony between visits.
+//
+// A colony is restored by digging and building it again, so a save that has been tampered with
+// can't conjure up pellets.
+import json { Json }
+import ./blueprint { heap_cell }
+import ./colony { Colony, founders, most_workers }
+import ./earth { Earth, Pellet, Tile }
+import ./gardens { Gardens }
+import ./grid { Cell, cell_count }
+
+type Share = F64 where 0.0 <= it <= 1.0
+type WorkerCount = Int where founders <= it <= most_workers
+
+// Beyond this, a frame's worth of time would be lost in rounding.
+type Hours = F64 where 0.0 <= it <= 1.0e12
+
+pub type Saved {
+  tiles: List<(Cell, Tile)>,
+  pellets: List<(Pellet, Cell)>,
+  plans: List<(Cell, Tile)>,
+  crops: List<(Cell, Share)>,
+  freshness: List<(Cell, Share)>,
+  workers: WorkerCount,
+  hours: Hours,
+  goals_met: Size,
+}
+
+pub Saved is Json
+
+pub fn Saved.of(colony: Colony) -> Saved {
+  earth = colony.works.earth
+  var tiles = List<(Cell, Tile)>(), pellets = List<(Pellet, Cell)>()
+  for cell in 0..cell_count {
+    if earth.tiles[cell].is_made() { tiles.push((cell, earth.tiles[cell])) }
+  }
+
+  for pellet, place in earth.places {
+    if place is :at(cell) { pellets.push((pellet, cell)) }
+  }
+
+  Saved {
+    tiles,
+    pellets,
+    plans: colony.works.plans.map((cell, tile) => (cell, tile)),
+    crops: colony.gardens.crops.map((cell, health) => (cell, Share(health))),
+    freshness: colony.air.pockets.map(
+      pocket => (pocket.cell, Share(colony.air.freshness[pocket.cell].round_to(2)))
+    ),
+    workers: colony.workers.size,
+    hours: colony.weather.hours,
+    goals_met: colony.goals_met,
+  }
+}
+
+// Returns none if no colony could have been built this way.
+pub fn Saved.restore(self) -> Colony? {
+  var colony = Colony(try @rebuild_earth(), worker_count: 0)
+  for _ in 0..@workers { colony.hatch_anywhere() }
+  for (cell, tile) in @plans {
+    if tile == :soil { return none }
+    colony.works.draw([cell], tile)
+  }
+
+  for (cell, share) in @freshness { colony.air.set_freshness(cell, share) }
+  colony.gardens = Gardens(Map.of(@crops, ((cell, health)) => (cell, F64(health))))
+  colony.weather.hours = @hours
+  colony.goals_met = @goals_met
+  colony
+}
+
+fn Saved.rebuild_earth(self) -> Earth? {
+  cells = Map.of(@pellets, entry => entry)
+  var earth = Earth(), loads = List<Pellet>()
+  for (cell, _) in @tiles {
+    earth.dig(cell)
+    while earth.pick_up(cell) is some(pellet) { loads.push(pellet) }
+  }
+
+  // A pellet that was being carried goes to the heap.
+  for pellet in loads {
+    cell = cells.get(pellet) else heap_cell
+    if earth.tiles[cell] == :soil { return none }
+    earth.put_down(pellet, cell)
+  }
+
+  for (cell, tile) in @tiles {
+    if not earth.shape(cell, tile) { return none }
+  }
+
+  earth
+}

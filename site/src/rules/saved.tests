@@ -1,0 +1,36 @@
+import ./blueprint { read_drawing }
+import ./earth { Ledger }
+import ./grid { spot }
+import ./mounds
+
+test "a busy colony comes back as it was, but with its loads on the heap" {
+  var colony = mounds.founding()
+  for (cell, tile) in read_drawing(mounds.first_loop) { colony.works.plan(cell, tile) }
+  colony.advance(6.0)
+  colony.works.erase([spot(-1, 1)])
+  before = colony.works.earth.ledger()
+  expect before.carried > 0
+
+  back =
+    json.decode<Saved>(json.encode(Saved.of(colony))).restore() else panic("it wasn't restored")
+  expect back.works.earth.tiles == colony.works.earth.tiles
+    and back.works.plans == colony.works.plans
+  expect back.works.earth.pellets_at(spot(1, 1)) == colony.works.earth.pellets_at(spot(1, 1))
+  expect back.works.earth.ledger()
+    == Ledger { ..before, carried: 0, spare: before.spare + before.carried }
+  expect back.gardens == colony.gardens and back.weather == colony.weather
+}
+
+test "a large colony keeps its workers and its air" {
+  colony = mounds.grown()
+  back = Saved.of(colony).restore() else panic("it wasn't restored")
+  expect back.workers.size == colony.workers.size
+  expect back.air.percent_fresh(spot(0, 3)) == colony.air.percent_fresh(spot(0, 3))
+}
+
+test "a save is refused if it has a wall that was never dug for" {
+  var saved = Saved.of(mounds.founding())
+  saved.tiles.push((spot(0, 3), :wall))
+  for pellet in 0..3 { saved.pellets.push((pellet, spot(0, 3))) }
+  expect saved.restore() is none
+}
