@@ -63,7 +63,7 @@ pub fn plan(cells: [Cell], tile: Tile) {
 }
 
 pub fn accept_suggestion() {
-  for (cell, tile) in first_loop { @colony.works.plan(cell, tile) }
+  @colony.works.plan_drawing(mounds.first_loop)
   save()
 }
 

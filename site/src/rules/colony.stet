@@ -41,7 +41,11 @@ pub data Colony {
 
 pub fn Colony.new(take earth: Earth, worker_count: Int = founders) -> Colony {
   var colony = Colony { air: Air(earth.tiles), works: Works { earth } }
-  for _ in 0..worker_count { colony.hatch() }
+  for _ in 0..worker_count {
+    cell = colony.rng.choice(colony.air.pockets)?.cell else queen_cell
+    colony.hatch(cell)
+  }
+
   colony
 }
 
@@ -64,18 +68,19 @@ pub fn Colony.advance(edit self, seconds: F64) {
 }
 
 fn Colony.step(edit self, seconds: F64) {
-  @weather = @weather.after(seconds)
   @work(seconds)
   @breathe(seconds)
-  @breaths.record(@air, @weather)
   @feed(seconds)
 }
 
+// Moves on everything but the workers.
 pub fn Colony.breathe(edit self, seconds: F64) {
+  @weather = @weather.after(seconds)
   @air.fit_to(@works.earth.tiles)
   @air.breathe(queen_cell, queen_breath * seconds)
   for cell, _ in @gardens.crops { @air.breathe(cell, garden_breath * seconds) }
   @air.advance(seconds, @weather)
+  @breaths.record(@air, @weather)
   @gardens.grow(seconds, @works.earth.tiles, @air.freshness)
 }
 
@@ -130,16 +135,11 @@ fn Colony.feed(edit self, seconds: F64) {
     else => min(@seconds_of_plenty, 0.0) - seconds
   }
 
-  if @seconds_of_plenty >= seconds_to_hatch { @hatch() }
+  if @seconds_of_plenty >= seconds_to_hatch { @hatch(queen_cell) }
   if @seconds_of_plenty <= -seconds_to_starve { @starve() }
 }
 
-pub fn Colony.hatch_anywhere(edit self) {
-  cell = @rng.choice(@air.pockets)?.cell else queen_cell
-  @hatch(cell)
-}
-
-fn Colony.hatch(edit self, at: Cell = queen_cell) {
+fn Colony.hatch(edit self, at: Cell) {
   @workers.push(Worker { at, came_from: at, pace: 0.8 + 0.4 * @rng.float() })
   @seconds_of_plenty = 0.0
 }

@@ -2,10 +2,6 @@ import ./earth { Tile }
 import ./grid { is_underground, spot }
 import ./mounds
 
-fn plan_drawing(edit colony: Colony, drawing: Str) {
-  for (cell, tile) in blueprint.read_drawing(drawing) { colony.works.plan(cell, tile) }
-}
-
 test "a colony that's left alone stays stuffy and small" {
   var colony = mounds.founding()
   colony.advance(100.0)
@@ -15,7 +11,7 @@ test "a colony that's left alone stays stuffy and small" {
 
 test "the first loop pays for itself and feeds more workers, who starve if it's blocked" {
   var colony = mounds.founding()
-  plan_drawing(edit colony, mounds.first_loop)
+  colony.works.plan_drawing(mounds.first_loop)
   colony.advance(30.0)
   expect colony.works.plans.is_empty() and colony.air.convection.loop_count() == 1
   colony.advance(70.0)

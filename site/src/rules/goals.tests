@@ -1,4 +1,3 @@
-import ./blueprint { read_drawing }
 import ./mounds
 
 // Three turrets, with a quarry under them.
@@ -33,7 +32,7 @@ const cathedral = """
 test "the game can be won from its first chamber, with the goals in order" {
   set_time_limit(120s)
   var colony = mounds.founding()
-  for (cell, tile) in read_drawing(cathedral) { colony.works.plan(cell, tile) }
+  colony.works.plan_drawing(cathedral)
   expect not goals.any(goal => goal.is_met(colony))
   for goal in goals {
     while not goal.is_met(colony) {

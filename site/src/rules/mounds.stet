@@ -56,16 +56,31 @@ const old_mound = """
   ..oooo.....ooggoo......
   """
 
+// Its workers are busy with a third turret, which will air one of those dead ends.
+const new_turret = """
+  .#.........................
+  ooo........................
+  o#o........................
+  o#o#.......................
+  o#o#.......................
+  o#o#.......................
+  ---------------------------
+  o.o........................
+  o.o........................
+  o.o........................
+  og.........................
+  """
+
+const old_mound_workers = 60
+
 pub fn founding() -> Colony { Colony(blueprint.build(first_chamber)) }
 
-// The old mound in the middle of a morning, with its gardens as its air has left them.
+// The old mound, after a day and a night in which its air and its gardens have settled.
 pub fn grown() -> Colony {
-  var colony = Colony(blueprint.build(old_mound))
+  var colony = Colony(blueprint.build(old_mound), worker_count: old_mound_workers)
   chambers = blueprint.read_drawing(old_mound).filter(((_, tile)) => tile == :garden)
   colony.gardens = Gardens(Map.of(chambers, ((cell, _)) => (cell, 0.5)))
-  colony.weather.hours = 9.0
-  for _ in 0..120 { colony.breathe(0.5) }
-  while colony.workers.size < colony.workers_fed() { colony.hatch_anywhere() }
-
+  for _ in 0..260 { colony.breathe(0.2) }
+  colony.works.plan_drawing(new_turret)
   colony
 }

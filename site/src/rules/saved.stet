@@ -55,8 +55,7 @@ pub fn Saved.of(colony: Colony) -> Saved {
 
 // Returns none if no colony could have been built this way.
 pub fn Saved.restore(self) -> Colony? {
-  var colony = Colony(try @rebuild_earth(), worker_count: 0)
-  for _ in 0..@workers { colony.hatch_anywhere() }
+  var colony = Colony(try @rebuild_earth(), worker_count: @workers)
   for (cell, tile) in @plans {
     if tile == :soil { return none }
     colony.works.draw([cell], tile)

@@ -1,11 +1,10 @@
-import ./blueprint { read_drawing }
 import ./earth { Ledger }
 import ./grid { spot }
 import ./mounds
 
 test "a busy colony comes back as it was, but with its loads on the heap" {
   var colony = mounds.founding()
-  for (cell, tile) in read_drawing(mounds.first_loop) { colony.works.plan(cell, tile) }
+  colony.works.plan_drawing(mounds.first_loop)
   colony.advance(6.0)
   colony.works.erase([spot(-1, 1)])
   before = colony.works.earth.ledger()

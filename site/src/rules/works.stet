@@ -1,5 +1,5 @@
 // The building site: the earth as it is, and what the player has asked for.
-import ./blueprint { heap_cell }
+import ./blueprint { heap_cell, read_drawing }
 import ./earth { Earth, Tile, cost }
 import ./grid { Cell, is_underground, level_of, neighbor, neighbors, spot }
 
@@ -37,6 +37,10 @@ pub fn Works.plan(edit self, cell: Cell, tile: Tile) {
   } else {
     @plans[cell] = tile
   }
+}
+
+pub fn Works.plan_drawing(edit self, drawing: Str) {
+  for (cell, tile) in read_drawing(drawing) { @plan(cell, tile) }
 }
 
 pub fn Works.can_erase(self, cell: Cell) -> Bool {
