@@ -59,3 +59,13 @@ test "erasing cancels a plan, and erasing again takes the wall down" {
   wait(6s)
   expect names_at(tab, [(0, 2)]) == ["Open air"]
 }
+
+test "the page explains a stroke that it can't follow" {
+  tab = new_colony()
+  draw(tab, [(-7, 0), (-7, 2)])
+  expect tab.is_visible("The spoil heap's tile can't be built on, so go round it.")
+  expect names_at(tab, [(-7, 0), (-7, 1)]) == ["Planned tunnel", "Spoil heap"]
+  tab.click("Erase")
+  draw(tab, [(2, -2)])
+  expect tab.is_visible("A hole can't be erased, but Wall will fill it in.")
+}

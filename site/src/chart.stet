@@ -11,8 +11,8 @@ const least_peak = 40
 fn describe(breath: Int) -> Text {
   match breath {
     0 => "No chimney is drawing."
-    1.. => "The strongest chimney draws {breath} upward."
-    else => "The strongest chimney draws {-breath} downward."
+    1.. => "The main chimney draws {breath} upward."
+    else => "The main chimney draws {-breath} downward."
   }
 }
 

@@ -2,11 +2,11 @@
 import storage
 import widgets/toasts
 import ./paint/wisps { Wisps }
-import ./rules/blueprint { read_drawing }
+import ./rules/blueprint { heap_cell, read_drawing }
 import ./rules/colony { Colony }
 import ./rules/earth { Tile }
 import ./rules/goals { goals }
-import ./rules/grid { Cell }
+import ./rules/grid { Cell, is_underground }
 import ./rules/mounds
 import ./rules/saved { Saved }
 
@@ -58,6 +58,15 @@ fn check_goal() {
 }
 
 pub fn plan(cells: [Cell], tile: Tile) {
+  if tile != :sky and cells.has(heap_cell) {
+    toasts.show("The spoil heap's tile can't be built on, so go round it.", kind: :warning)
+  }
+
+  if tile == :sky
+      and cells.all(cell => is_underground(cell) and not @colony.works.plans.has(cell)) {
+    toasts.show("A hole can't be erased, but Wall will fill it in.")
+  }
+
   @colony.works.draw(cells, tile)
   save()
 }

@@ -3,6 +3,7 @@ import widgets/dialog
 import ./chart { Chart }
 import ./game
 import ./guide { Guide }
+import ./help { Help }
 import ./rules/grid { meters }
 
 pub view Panel() {
@@ -17,6 +18,7 @@ pub view Panel() {
     </section>
     <Pellets/>
     <footer>
+      <Help/>
       if not game.is_visiting {
         <button class="link" on.click={game.visit_grown_mound()}>"Grown mound"</button>
         <button class="link" on.click={await ask_to_start_over()}>"Start over"</button>

@@ -41,7 +41,7 @@ test "the chart and the caption agree that a chimney rises by day and sinks by n
   expect bar_height(tab, 15).is_near(28.0, 1.5) and bar_height(tab, 22).is_near(-14.0, 1.5)
 
   draft = caption_at(tab, 2, 2).words().list().reversed()[1].to_int() else panic("there's no draft")
-  expect tab.is_visible("The strongest chimney draws {draft} downward.")
+  expect tab.is_visible("The main chimney draws {draft} downward.")
 }
 
 test "an hour takes two seconds, unless time is paused or hurried" {

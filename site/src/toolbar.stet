@@ -3,9 +3,9 @@ import icons { Icon }
 import ./brush { Tool }
 
 table hint_for(tool: Tool) -> Str {
-  :tunnel => "Yields 4 below, costs 2 above"
-  :wall   => "Shelters a shaft, costs 3"
-  :garden => "Yields 4 below, costs 3 above"
+  :tunnel => "Digs 4 pellets, or uses 2"
+  :wall   => "Uses 3 pellets"
+  :garden => "Digs 4 pellets, or uses 3"
   :erase  => "Cancels plans, or takes down"
 }
 

@@ -64,8 +64,9 @@ fn paint_buttresses(pen: Pen, tiles: [Tile], cell: Cell) {
   if not is_solid(tiles, cell, :down) { return }
   for side in [Side.left, :right] {
     if not is_solid(tiles, cell, side) { continue }
+    knob(pen, center_of(cell) + point(0.52 * F64(side.dx), 0.14), 0.38, cell)
     for i, (across, down) in [
-      (0.5, -0.3), (0.4, -0.02), (0.28, 0.22), (0.5, 0.3), (0.06, 0.44), (0.32, 0.46),
+      (0.5, -0.3), (0.4, -0.02), (0.28, 0.22), (0.5, 0.3), (0.04, 0.36), (0.3, 0.36),
     ] {
       knob(pen, center_of(cell) + point(across * F64(side.dx), down), 0.2, cell * 6 + i)
     }

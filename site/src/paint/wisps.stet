@@ -10,6 +10,7 @@ import ./shapes { Bend, Color, Pen, Point, disc, glow, heart_of, noise, point, r
 const wisps_per_cell = 1.3
 const lifetime_seconds = 3.5
 const tail_points = 8
+const draft_that_clears_haze = 10.0
 
 // Stale air is pink, and fresh air is mint green, with yellow between them.
 pub fn air_color(freshness: F64) -> Color {
@@ -102,15 +103,16 @@ pub fn Wisps.paint(self, pen: Pen, air: Air) {
   pen.global_alpha = 1
 }
 
-// Where there's no draft, the air hangs as a haze with specks in it.
+// Where there's little draft, the air hangs as a haze with specks in it.
 pub fn paint_haze(pen: Pen, air: Air, hours: F64) {
   for pocket in air.pockets {
     (at, color) = (heart_of(pocket.cell), air_color(air.freshness[pocket.cell]))
-    if air.draft_at(pocket.cell) > 0 { continue }
-    glow(pen, at, 0.6, color, 0.3)
+    stillness = 1.0 - F64(air.draft_at(pocket.cell)) / draft_that_clears_haze
+    if stillness <= 0.0 { continue }
+    glow(pen, at, 0.6, color, 0.3 * stillness)
     for speck in 0..3 {
       turn = hours * (0.6 + noise(pocket.cell, speck)) + 40.0 * noise(pocket.cell, speck + 3)
-      disc(pen, at + point(turn.cos(), (turn * 0.7).sin()) * 0.2, 0.028, color.css(0.8))
+      disc(pen, at + point(turn.cos(), (turn * 0.7).sin()) * 0.2, 0.028, color.css(0.8 * stillness))
     }
   }
 }

@@ -7,15 +7,14 @@ pub const samples_per_day = 48
 // Each half hour of the day has one sample, which the next day replaces.
 pub data Breaths { samples: List<Int> = List.filled(samples_per_day, 0), latest: Int = 0 }
 
-// The strongest draft up any chimney. It's negative if the air is sinking.
-pub fn breath_of(air: Air) -> Int {
-  rises = air.pockets.filter_map(pocket => if pocket.exposure.faces > 0 {
-    air.flow(pocket.cell, :up)
-  } else {
-    none
-  })
-
-  rises.max_by(rise => rise.abs()) else 0
+// The draft up the main chimney, which is negative if the air is sinking. That's the chimney whose
+// warmth or chill does the most work, so it isn't the top of the shaft that the air comes back by.
+fn breath_of(air: Air) -> Int {
+  chimneys =
+    air.pockets.filter_map(pocket => if pocket.exposure.faces > 0 { pocket.cell } else { none })
+  busiest =
+    chimneys.max_by(cell => (F64(air.flow(cell, :up)) * air.warmth[cell]).abs()) else return 0
+  air.flow(busiest, :up)
 }
 
 pub fn Breaths.record(edit self, air: Air, weather: Weather) {

@@ -5,21 +5,10 @@ import ./grid { Cell, is_underground, level_of, neighbor, neighbors, spot }
 
 pub const queen_cell: Cell = spot(0, -2)
 
-pub type Refusal = queen | heap | already_solid | already_there
-
 pub data Works { earth: Earth, plans: Map<Cell, Tile> = Map() }
 
 // What a cell will be when the work is done.
 pub fn Works.target(self, cell: Cell) -> Tile { @plans.get(cell) else @earth.tiles[cell] }
-
-// Why there's no use in asking for a tile at a cell.
-pub fn Works.refusal(self, cell: Cell, tile: Tile) -> Refusal? {
-  if tile == @target(cell) { return :already_there }
-  if cell == queen_cell { return :queen }
-  if cell == heap_cell { return :heap }
-  if tile == :wall and @target(cell) == :soil { return :already_solid }
-  none
-}
 
 // Asks for a tile at each of some cells. Asking for sky erases them.
 pub fn Works.draw(edit self, cells: [Cell], tile: Tile) {
@@ -30,7 +19,7 @@ pub fn Works.draw(edit self, cells: [Cell], tile: Tile) {
 pub fn Works.plan(edit self, cell: Cell, tile: Tile) {
   require tile.is_made()
 
-  if @refusal(cell, tile) is not none { return }
+  if cell == queen_cell or cell == heap_cell { return }
   current = @earth.tiles[cell]
   if tile == current or (tile == :wall and current == :soil) {
     _ = @plans.swap_remove(cell)
@@ -43,10 +32,6 @@ pub fn Works.plan_drawing(edit self, drawing: Str) {
   for (cell, tile) in read_drawing(drawing) { @plan(cell, tile) }
 }
 
-pub fn Works.can_erase(self, cell: Cell) -> Bool {
-  @plans.has(cell) or (@earth.tiles[cell].is_made() and not is_underground(cell))
-}
-
 // Cancels the plans among some cells. Only if there are none does it have their tiles taken down,
 // so that a stroke which strays from a plan doesn't wreck the mound beside it.
 pub fn Works.erase(edit self, cells: [Cell]) {
@@ -56,7 +41,7 @@ pub fn Works.erase(edit self, cells: [Cell]) {
   }
 
   for cell in cells {
-    if @can_erase(cell) { @plans[cell] = :sky }
+    if @earth.tiles[cell].is_made() and not is_underground(cell) { @plans[cell] = :sky }
   }
 }
 

@@ -1,0 +1,42 @@
+// A button that opens the rules and the keys.
+import widgets/dialog
+import widgets/shortcuts
+import ./commands
+
+pub view Help() {
+  var is_open = false
+
+  <button class="link" on.click={@is_open = true}>"How it works"</button>
+  if @is_open {
+    <dialog.Dialog aria-label="How a mound breathes" on.close={@is_open = false}>
+      <h3 tabindex="-1" autofocus>"How a mound breathes"</h3>
+      <Rules/>
+      <shortcuts.Sheet commands={commands.all}/>
+      <p>
+        "With the focus on the picture, the arrow keys move the cursor. Press Enter to draw a tile, or hold Shift to draw as you go."
+      </p>
+      <footer><button class="primary" on.click={@is_open = false}>"Close"</button></footer>
+    </dialog.Dialog>
+  }
+}
+
+view Rules() {
+  <ul>
+    <li>
+      <b>"Chimneys pump."</b>
+      " A tunnel in the open air glows gold as it warms and blue as it cools. Fresh air seeps in through its thin skin."
+    </li>
+    <li>
+      <b>"Air needs a loop."</b>
+      " It circles a pillar when one side is warmer than the other, so shelter one side with walls. Dead ends get no draft."
+    </li>
+    <li>
+      <b>"Gardens feed workers."</b>
+      " Each feeds up to four, if its air is fresh, and every four workers build one tile higher."
+    </li>
+    <li>
+      <b>"What goes up was dug."</b>
+      " A tile of soil yields four pellets, and the spare ones wait on the heap."
+    </li>
+  </ul>
+}

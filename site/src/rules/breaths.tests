@@ -1,0 +1,8 @@
+import ./blueprint
+
+test "the breath follows the sunny chimney, and not the shaded one that the air sinks in" {
+  var air = Air(blueprint.build("ooo\no.o\no.o\n---\no.o\nooo").tiles)
+  weather = Weather { hours: each(9.0, 15.0) }
+  for _ in 0..100 { air.advance(0.1, weather) }
+  expect breath_of(air) > 10
+}
