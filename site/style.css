@@ -29,7 +29,7 @@ main {
 
 @media (max-width: 820px) {
   main {
-    grid-template: "stage" max(18rem, min(62svh, 120vw)) "caption" "tools" "panel" / minmax(0, 1fr);
+    grid-template: "stage" max(18rem, min(58svh, 120vw)) "caption" "tools" "panel" / minmax(0, 1fr);
     height: auto;
   }
 }

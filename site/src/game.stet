@@ -12,7 +12,10 @@ import ./rules/saved { Saved }
 
 const seconds_between_saves = 3.0
 
-live store = storage.slot<Saved?>("colony", none, on.outside_change: follow_other_tab())
+live store =
+  storage.slot<Saved?>("colony", none, shows_notice: false, on.outside_change: follow_other_tab())
+
+pub live cannot_save = @store.has_failed
 var unsaved_seconds = 0.0
 
 pub var colony = saved_colony() else mounds.grown()

@@ -54,3 +54,11 @@ test "of two tabs, one pauses and follows the other, so that neither loses the o
     expect names_at(tab, [(4, -4), (-4, -4)]) == ["Planned tunnel", "Planned tunnel"]
   }
 }
+
+test "the game goes on when it can't save, and says so" {
+  tab = new_colony()
+  tab.set_storage_full(true)
+  draw(tab, [(-3, -2)])
+  wait(6s)
+  expect tab.is_visible("This browser isn't saving your colony.") and ledger(tab)[0] == 32
+}

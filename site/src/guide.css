@@ -18,3 +18,9 @@ button { width: 100%; margin-top: 0.75rem }
   font-size: 0.8rem;
   white-space: nowrap;
 }
+
+/* On a phone, the button comes before the words, so that it's on the first screen. */
+@media (max-width: 820px) {
+  .guide { display: grid }
+  button { order: -1; margin: 0 0 0.75rem }
+}

@@ -1,4 +1,4 @@
-import test_tabs { css, open_tab, wait }
+import test_tabs { becomes_true, css, open_tab, wait }
 import ./playing { figures, names_at, new_colony }
 
 with test_tabs
@@ -18,7 +18,8 @@ test "the suggested loop meets the first goal" {
   tab.click("Draw it for me")
   expect tab.is_disabled("Draw it for me")
   tab.click("Triple speed")
-  wait(18s)
+  expect becomes_true(10s, () => tab.is_visible("Goal met: Get a draft to a garden"))
+  wait(14s)
   expect tab.texts(css(".guide h3, .tally span")) == ["Raise 18 workers", "14 of 18"]
 }
 

@@ -37,3 +37,7 @@ dd { color: var(--cream); font-size: 1.4rem; font-weight: 600; line-height: 1.2 
 .legend i { flex: 1; height: 0.35rem; border-radius: 1rem; background: linear-gradient(90deg, #ff5c9e, #ffd866, #63f5d2) }
 
 footer { display: flex; justify-content: space-between; margin-top: auto; font-size: 0.85rem }
+
+@media (max-width: 820px) {
+  aside { padding-top: 0.4rem; border: none }
+}

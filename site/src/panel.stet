@@ -10,6 +10,9 @@ pub view Panel() {
   <aside>
     <h1>"A Mound That Breathes"</h1>
     <Guide/>
+    if game.cannot_save {
+      <p class="alert warning" role="alert">"This browser isn't saving your colony."</p>
+    }
     <Figures/>
     <Chart/>
     <section>

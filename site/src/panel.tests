@@ -8,9 +8,10 @@ test "the pellets add up all through the building of a loop, which feeds four mo
   tab = new_colony()
   expect ledger(tab) == [28, 18, 0, 10]
   draw_first_loop(tab)
-  var most_carried = 0
-  for _ in 0..25 {
-    wait(2s)
+  var most_carried = 0, did_food_come_first = false
+  for _ in 0..50 {
+    wait(1s)
+    if figures(tab)[..2] == ["10", "11"] { did_food_come_first = true }
     [dug, built, carried, spare] = ledger(tab) else panic("the ledger has four figures")
     expect dug == built + carried + spare
     most_carried = max(most_carried, carried)
@@ -18,7 +19,7 @@ test "the pellets add up all through the building of a loop, which feeds four mo
 
   // There are now 9 holes, and above them 6 walls and 9 tunnels.
   expect most_carried > 0 and ledger(tab) == [9 * 4, 6 * 3 + 9 * 2, 0, 0]
-  expect figures(tab) == ["14", "14", "2", "2 m"]
+  expect did_food_come_first and figures(tab) == ["14", "14", "2", "2 m"]
 }
 
 // How far a half hour's bar rises above the chart's axis.

@@ -1,5 +1,5 @@
 import test_tabs { BrowserTab, css, wait }
-import ./playing { caption_at, draw, new_colony }
+import ./playing { caption_at, draw, new_colony, picture, pixel_of }
 
 with test_tabs
 
@@ -17,11 +17,12 @@ test "the page says when the pellets have run out, until more are dug" {
 }
 
 test "the page says why a plan can't be worked on" {
+  set_time_limit(120s)
   (tool, cell, words) = each(
-    ("Wall", (0, 5), "That's above the workers' reach."),
-    ("Wall", (4, 3), "The workers can't get there."),
-    ("Tunnel", (4, -4), "The workers can't get there."),
-    ("Erase", (0, 1), "That holds up more of the mound."),
+    ("Wall", (0, 5), "The plan is above the workers' reach."),
+    ("Wall", (4, 3), "The workers can't get to the plan."),
+    ("Tunnel", (4, -4), "The workers can't get to the plan."),
+    ("Erase", (0, 1), "The crossed tile holds up more of the mound."),
   )
   tab = new_colony()
   tab.click(tool)
@@ -38,4 +39,34 @@ test "the first chamber is stuffy, and feeds nobody" {
 
   // Seven holes gave 28 pellets, and six walls took 18.
   expect caption_at(tab, -7, 1) == "Spoil heap · 10 spare pellets · can't be built on"
+}
+
+test "a chimney is painted gold by day and blue by night, and its temperature agrees" {
+  set_time_limit(120s)
+  tab = new_colony()
+  draw(tab, [(3, 1), (3, 3)])
+  (x, y) = pixel_of(tab, 3, 2)
+
+  // The chimney winds to the left here, so its skin is a third of a cell to the right of center.
+  skin_x = x + 0.33 * (pixel_of(tab, 4, 2).0 - x)
+
+  // At 15:00 it's 7 degrees above the soil's 27, and the sun adds 4.
+  wait(15s)
+  expect caption_at(tab, 3, 3).contains(" 38 °C")
+  by_day = tab.color_at(picture(), skin_x, y)
+  expect by_day.r > 190 and by_day.b < 90
+
+  // At midnight it's 7 below, and the wind takes off 3.5 where the first mound doesn't shelter it.
+  wait(18s)
+  expect caption_at(tab, 3, 3).contains(" 17 °C")
+  by_night = tab.color_at(picture(), skin_x, y)
+  expect by_night.b > by_night.r
+}
+
+test "the label of the workers' reach is drawn on top of the fourth level" {
+  tab = new_colony()
+  wait(3s)
+  (below, above) = (pixel_of(tab, 0, 4).1, pixel_of(tab, 0, 5).1)
+  blues = [below, (below + above) / 2.0, above].map(y => tab.color_at(picture(), 16.0, y).b)
+  expect blues.map(blue => blue < 40) == [false, true, false]
 }

@@ -26,12 +26,13 @@ pub fn framing(colony: Colony, size: Point) -> Camera {
   Camera { center: point(left + right, top + bottom) / 2.0, scale, size }
 }
 
-// Glides toward another framing, or jumps to it if the canvas has changed size.
+// Glides toward another framing, or jumps to it if the canvas has changed size. The glide is short,
+// since each of its frames repaints the terrain.
 pub fn Camera.toward(self, goal: Camera, seconds: F64) -> Camera {
   gap = goal.center - @center
-  is_close = gap.x.hypot(gap.y) < 0.02 and (goal.scale - @scale).abs() < 0.05
+  is_close = gap.x.hypot(gap.y) < 0.04 and (goal.scale - @scale).abs() < 0.15
   if is_close or goal.size != @size { return goal }
-  share = min(4.0 * seconds, 1.0)
+  share = min(8.0 * seconds, 1.0)
   Camera { ..self, center: @center + gap * share, scale: @scale + (goal.scale - @scale) * share }
 }
 

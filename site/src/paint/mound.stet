@@ -53,9 +53,9 @@ fn paint_crust(pen: Pen, tiles: [Tile], cell: Cell) {
 fn paint_spire(pen: Pen, cell: Cell) {
   base = heart_of(cell) - point(0.0, 0.25)
   tip = base + point(0.3 * noise(cell, 4) - 0.15, -0.4 - 0.75 * noise(cell, 5))
-  for i in reverse 0..5 {
-    share = F64(i) / 4.0
-    knob(pen, base.toward(tip, share), 0.46 - 0.32 * share, cell * 5 + i)
+  for i in reverse 0..8 {
+    share = F64(i) / 7.0
+    knob(pen, base.toward(tip, share), 0.48 - 0.33 * share, cell * 8 + i)
   }
 }
 

@@ -5,12 +5,12 @@ import random { Rng }
 import ../rules/air { Air }
 import ../rules/gardens { good_air, stale_air }
 import ../rules/grid { Cell, Side, neighbor }
-import ./shapes { Bend, Color, Pen, Point, disc, glow, heart_of, noise, point, ramp, stroke }
+import ./shapes { Bend, Color, Pen, Point, add_oval, glow, heart_of, noise, point, ramp, stroke }
 
 const wisps_per_cell = 1.3
 const lifetime_seconds = 3.5
 const tail_points = 8
-const draft_that_clears_haze = 10.0
+const draft_that_clears_haze = 6.0
 
 // Stale air is pink, and fresh air is mint green, with yellow between them.
 pub fn air_color(freshness: F64) -> Color {
@@ -106,13 +106,18 @@ pub fn Wisps.paint(self, pen: Pen, air: Air) {
 // Where there's little draft, the air hangs as a haze with specks in it.
 pub fn paint_haze(pen: Pen, air: Air, hours: F64) {
   for pocket in air.pockets {
-    (at, color) = (heart_of(pocket.cell), air_color(air.freshness[pocket.cell]))
     stillness = 1.0 - F64(air.draft_at(pocket.cell)) / draft_that_clears_haze
     if stillness <= 0.0 { continue }
+    (at, color) = (heart_of(pocket.cell), air_color(air.freshness[pocket.cell]))
     glow(pen, at, 0.6, color, 0.3 * stillness)
+
+    pen.begin_path()
     for speck in 0..3 {
       turn = hours * (0.6 + noise(pocket.cell, speck)) + 40.0 * noise(pocket.cell, speck + 3)
-      disc(pen, at + point(turn.cos(), (turn * 0.7).sin()) * 0.2, 0.028, color.css(0.8 * stillness))
+      add_oval(pen, at + point(turn.cos(), (turn * 0.7).sin()) * 0.2, 0.028, 0.028)
     }
+
+    pen.fill_style = color.css(0.8 * stillness)
+    pen.fill()
   }
 }

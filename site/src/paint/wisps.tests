@@ -1,5 +1,6 @@
 import ../rules/grid { spot }
 import ../rules/mounds
+import ./shapes { rgb }
 
 test "wisps go the way of the draft, and keep out of dead ends" {
   air = mounds.grown().air
@@ -21,4 +22,8 @@ test "a stuffy chamber has no wisps" {
   var wisps = Wisps()
   wisps.advance(3.0, mounds.founding().air)
   expect wisps.all.is_empty()
+}
+
+test "stale air is pink and fresh air is mint, as the legend shows" {
+  expect air_color(0.1) == rgb(0xff5c9e) and air_color(0.9) == rgb(0x63f5d2)
 }

@@ -44,7 +44,7 @@ pub type Earth {
   claim every pellet in 0..pellet_count {
     (@places[pellet] == :buried) == (@tiles[origin(pellet)] == :soil)
   }
-  // Every tile has all of its pellets, and shares none of them.
+  // Every tile has all of its pellets, and shares none of them with another.
   claim every cell in 0..cell_count { @piles[cell] == @places.count(place => place == :at(cell)) }
   claim every cell in 0..cell_count { @piles[cell] >= cost(@tiles[cell], cell) }
   // All that came out of the holes is somewhere.

@@ -4,9 +4,9 @@ import ./grid { Cell, cell_count, level_of }
 
 pub table Holdup | advice: Str {
   no_pellets     | "Out of pellets. Dig more tunnels or gardens below the ground."
-  too_high       | "That's above the workers' reach. Air more gardens to feed more of them."
-  cut_off        | "The workers can't get there. Join it to the nest or the surface."
-  load_bearing   | "That holds up more of the mound. Erase what's on it first."
+  too_high       | "The plan is above the workers' reach. Air more gardens to feed more of them."
+  cut_off        | "The workers can't get to the plan. Join it to the nest or the surface."
+  load_bearing   | "The crossed tile holds up more of the mound. Erase what's on it first."
 }
 
 pub fn holdup_at(colony: Colony, cell: Cell) -> Holdup? {

@@ -32,6 +32,8 @@ fn is_open_from(tiles: [Tile], corner: Int, side: Side) -> Bool {
   is_open(tiles, cell, side)
 }
 
+// A corner is part of the same pillar as the corners to its left and above it, unless a passage
+// runs between them.
 spec fn is_joined(tiles: [Tile], pillars: [Corner], corner: Int) -> Bool {
   (corner < 1 or is_open_from(tiles, corner - 1, :up) or pillars[corner - 1] == pillars[corner])
     and (corner < columns
