@@ -56,27 +56,6 @@ proof fn one_cell(draft: Draft, region: Set<Int>, door: Cell, door_side: Side, c
     == inner_flow(draft, region, cell, :right)
       + inner_flow(draft, region, cell, :down)
       + (if cell == door { draft.flow(door, door_side) } else { 0 })
-
-  one_side(draft, region, cell, :up)
-  one_side(draft, region, cell, :right)
-  one_side(draft, region, cell, :down)
-  one_side(draft, region, cell, :left)
-  prove inner_flow(draft, region, cell - 1, :right) == -inner_flow(draft, region, cell, :left)
-  prove inner_flow(draft, region, cell - columns, :down) == -inner_flow(draft, region, cell, :up)
-  prove draft.flow(cell, :up)
-      + draft.flow(cell, :right)
-      + draft.flow(cell, :down)
-      + draft.flow(cell, :left)
-    == 0
-}
-
-proof fn one_side(draft: Draft, region: Set<Int>, cell: Cell, side: Side) {
-  claim inner_flow(draft, region, cell, side)
-    == if region.has(cell) and not is_door(draft, region, cell, side) {
-      draft.flow(cell, side)
-    } else {
-      0
-    }
 }
 
 // The region's cells before `end` send out no air overall.

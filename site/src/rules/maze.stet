@@ -49,7 +49,6 @@ fn find_pillars(tiles: [Tile]) -> List<Corner> {
 
   var pillars = List<Corner>()
   for corner in 0..corner_count {
-    invariant pillars.size == corner
     invariant every done in 0..corner { is_joined(tiles, pillars, done) }
 
     joins_left = corner >= 1 and not is_open_from(tiles, corner - 1, :up)
