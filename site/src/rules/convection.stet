@@ -8,9 +8,6 @@ import ./maze { Corner, Maze, corner_count }
 const lift_per_degree = 26.0
 const sweeps_per_step = 6
 
-// The pillar that surrounds all the others. Its swirl stays at zero.
-const outside: Corner = 0
-
 // One step of the way round a pillar. `rise` is 1 if it goes up, and -1 if it goes down.
 type Passage { from: Cell, to: Cell, rise: F64, far_bank: Corner }
 type Loop { pillar: Corner, passages: List<Passage> = [] }
@@ -33,6 +30,8 @@ pub fn Convection.moved_to(self, take maze: Maze) -> Convection {
 }
 
 fn find_loops(maze: Maze) -> List<Loop> {
+  // This pillar surrounds all the others, and its swirl stays at zero.
+  outside = maze.pillars[0]
   var loops = Map<Corner, Loop>()
   for from in 0..cell_count {
     if not maze.tiles[from].is_hollow() { continue }

@@ -29,3 +29,10 @@ test "a wide dead end gets no draft, even if one side of it is warm" {
   expect convection.loop_count() == 0
   for cell in 0..cell_count { expect convection.draft.entering(cell) == 0 }
 }
+
+// The space under an arch is first taken for a pillar, and only then found to be the outside.
+test "an arch isn't a loop, and a warm room beside it drives no air" {
+  convection = settled("-------\nooo.ooo\no.ooooo\no.o.ooo", spot(3, -1), 9.0)
+  expect convection.loop_count() == 0
+  for cell in 0..cell_count { expect convection.draft.entering(cell) == 0 }
+}
