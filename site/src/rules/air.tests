@@ -61,3 +61,34 @@ test "blocking the loop stops the draft at once" {
   air.advance(0.1, Weather { hours: 12.0 })
   expect air.pockets.all(pocket => air.draft_at(pocket.cell) == 0)
 }
+
+// The room hangs inside the loop, by a door that's one tile wide.
+const room_in_a_loop = """
+  ooo......
+  o#o#.....
+  o#o#.....
+  o#o#.....
+  ---------
+  o.ooooooo
+  o...o...o
+  o.ooooo.o
+  o.ooooo.o
+  o.ooooo.o
+  o.ooooo.o
+  o.ooooo.o
+  o.......o
+  ooooooooo
+  """
+
+test "a blind room stays still all day, while the loop around it speeds up and turns round" {
+  var air = Air(blueprint.build(room_in_a_loop).tiles), weather = Weather { hours: 12.0 }
+  for _ in 0..480 {
+    weather = weather.after(0.1)
+    air.advance(0.1, weather)
+    for across in -2..=2 {
+      for level in -6..=-1 { expect air.draft_at(spot(across, level)) == 0 }
+    }
+  }
+
+  expect air.draft_at(spot(0, 0)) > 10
+}

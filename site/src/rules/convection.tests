@@ -36,3 +36,9 @@ test "an arch isn't a loop, and a warm room beside it drives no air" {
   expect convection.loop_count() == 0
   for cell in 0..cell_count { expect convection.draft.entering(cell) == 0 }
 }
+
+test "a draft spreads over the whole width of a room that it crosses" {
+  draft = settled("-----\nooooo\no.ooo\no.ooo\no.ooo\nooooo", spot(-2, -2), 30.0).draft
+  lanes = [0, 1, 2].map(across => draft.flow(spot(across, -2), :down))
+  expect lanes.all(flow => flow > 10) and lanes.sum() == draft.flow(spot(-2, -2), :up)
+}

@@ -83,6 +83,40 @@ fn merge(edit pillars: List<Corner>, lost: Corner, kept: Corner) {
   }
 }
 
+// Whether a corner is in the middle of four hollow cells, and so touches no wall.
+pub fn is_in_room(tiles: [Tile], corner: Corner) -> Bool {
+  is_open_from(tiles, corner, :up)
+    and is_open_from(tiles, corner, :left)
+    and is_open_from(tiles, corner - 1, :up)
+}
+
+// Each corner in a room is a tiny pillar, which lets a draft spread out as it crosses. But a room
+// whose walls are all one pillar leads nowhere, so this makes its corners part of that pillar.
+fn still_blind_rooms(tiles: [Tile], edit pillars: List<Corner>) {
+  require tiles.size == cell_count and pillars.size == corner_count
+  claim pillars.size == corner_count
+  claim every corner: Corner {
+    is_in_room(tiles, corner) or pillars[corner] == (old pillars)[corner]
+  }
+
+  // Take every room to be blind at first.
+  var pending = List<Corner>()
+  for corner in 0..corner_count {
+    if not is_in_room(tiles, corner) { continue }
+    pillars[corner] = pillars[corner - 1]
+    pending.push(corner)
+  }
+
+  // Where two pillars then meet, that was wrong, and undoing it spreads through the room.
+  while pending.pop() is some(corner) {
+    if not is_in_room(tiles, corner) or pillars[corner] == corner { continue }
+    around: [Corner; 4] = [corner - columns, corner - 1, corner + 1, corner + columns]
+    if around.all(next => pillars[next] == pillars[corner]) { continue }
+    pillars[corner] = corner
+    pending.extend(around)
+  }
+}
+
 pub type Maze { pub readonly tiles: List<Tile>, pub readonly pillars: List<Corner> }
   claim @tiles.size == cell_count and @pillars.size == corner_count
   claim every corner in 0..corner_count { is_joined(@tiles, @pillars, corner) }
@@ -91,7 +125,9 @@ pub fn Maze.new(tiles: [Tile]) -> Maze {
   require tiles.size == cell_count
   claim result.tiles == tiles
 
-  Maze { tiles, pillars: find_pillars(tiles) }
+  var pillars = find_pillars(tiles)
+  still_blind_rooms(tiles, edit pillars)
+  Maze { tiles, pillars }
 }
 
 // The pillars on the left and the right of someone who leaves a cell by this side.
