@@ -28,7 +28,7 @@ view Rules() {
     </li>
     <li>
       <b>"Air needs a loop."</b>
-      " It circles a pillar when one side is warmer than the other, so shelter one side with walls. Dead ends get no draft."
+      " It circles a pillar when one side is warmer than the other, so shelter one side with walls. Dead ends get no draft, but a passing draft dips into an opening that's wider than one tile."
     </li>
     <li>
       <b>"Gardens feed workers."</b>

@@ -24,7 +24,7 @@ test "air splits at a junction, and more takes the shorter way" {
   expect convection.loop_count() == 2
 }
 
-test "a wide dead end gets no draft, even if one side of it is warm" {
+test "a room drives no air by itself, even if one side of it is warm" {
   convection = settled("---\noo.\noo.\noo.", spot(-1, -1), 9.0)
   expect convection.loop_count() == 0
   for cell in 0..cell_count { expect convection.draft.entering(cell) == 0 }

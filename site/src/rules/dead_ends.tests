@@ -1,7 +1,7 @@
 import random { Rng }
-import ./earth { Tile }
-import ./grid { neighbors }
-import ./maze { Maze, corner_count }
+import ./blueprint
+import ./grid { neighbors, spot }
+import ./mounds
 
 // A patch of random tunnels and gardens, which may touch any edge of the grid.
 fn random_tiles(edit rng: Rng) -> List<Tile> {
@@ -58,4 +58,55 @@ test "in random tunnels, a flood fill agrees about where air can move" (seed: In
       expect part.all(inside => draft.entering(Cell(inside)) == 0) == (loops_in(part) == 0)
     }
   }
+}
+
+// Follows the wall clockwise from one closed side, until it comes back there.
+fn wall_from(tiles: [Tile], start: (Cell, Side)) -> List<(Cell, Side)> {
+  var wall: List<(Cell, Side)> = [start], cell = start.0, side = start.1
+  loop {
+    side = Side.all[(Int(side) + 1) % 4]
+    while is_open(tiles, cell, side) {
+      cell = neighbor(cell, side) else panic("an open side has a neighbor")
+      side = Side.all[(Int(side) + 3) % 4]
+    }
+
+    if (cell, side) == start { return wall }
+    wall.push((cell, side))
+  }
+}
+
+// Whether the proof covers all that's below the top row of a drawing, which it meets in the middle.
+fn is_proved_dead_end(drawing: Str) -> Bool {
+  tiles = blueprint.build(drawing).tiles
+  cells = blueprint.read_drawing(drawing).map(((cell, _)) => Int(cell))
+  region = Set.of(cells.filter(cell => cell > spot(20, 0)))
+  is_only_door(tiles, region, spot(0, -1), :up)
+    and has_no_loop(tiles, region, wall_from(tiles, (spot(0, 0), Side.up)))
+}
+
+test "the proof covers a shaft, a fork and a room, but not a wide mouth or a loop" {
+  expect is_proved_dead_end("---\nooo\n.o.\n.o.")
+  expect is_proved_dead_end("---\nooo\n.o.\nooo\no.g")
+  expect is_proved_dead_end("---\nooo\n.o.\nooo\nogo\nooo")
+  expect not is_proved_dead_end("---\nooo\n.oo\n.oo")
+  expect not is_proved_dead_end("---\nooo\n.o.\nooo\no.o\nooo")
+}
+
+// The draft in each row of a blind shaft under the first loop, at 15:00 on day 2. The shaft is two
+// tiles wide, below a top row that's `mouth` wide.
+fn drafts_down_a_shaft(mouth: Int) -> List<Int> {
+  var colony = mounds.founding()
+  colony.works.plan_drawing(mounds.first_loop)
+  colony.works.draw(List.filled_by(mouth, i => spot(1 + i, -3)), :tunnel)
+  for level in -6..=-4 { colony.works.draw([spot(1, level), spot(2, level)], :tunnel) }
+  colony.advance(63.0)
+  expect colony.works.plans.is_empty() and colony.air.draft_at(spot(1, -2)) > 20
+  [-3, -4, -5, -6].map(
+    level => max(colony.air.draft_at(spot(1, level)), colony.air.draft_at(spot(2, level)))
+  )
+}
+
+test "a draft dips into a wide mouth and fades, but passes a narrow one by" {
+  expect drafts_down_a_shaft(2) == [13, 3, 1, 0]
+  expect drafts_down_a_shaft(1) == [0, 0, 0, 0]
 }

@@ -23,18 +23,29 @@ pub fn ends(cell: Cell, side: Side) -> (Corner, Corner) {
 
 // Whether air can pass through one side of a cell.
 pub fn is_open(tiles: [Tile], cell: Cell, side: Side) -> Bool {
+  require tiles.size == cell_count
+  claim result
+    == (tiles[cell] is :tunnel | :garden
+      and neighbor(cell, side) is some(next)
+      and tiles[next] is :tunnel | :garden)
+
   other = neighbor(cell, side) else return false
   tiles[cell].is_hollow() and tiles[other].is_hollow()
 }
 
 fn is_open_from(tiles: [Tile], corner: Int, side: Side) -> Bool {
+  require tiles.size == cell_count
+  claim never panics
+
   cell = Cell.of(corner) else return false
   is_open(tiles, cell, side)
 }
 
 // A corner is part of the same pillar as the corners to its left and above it, unless a passage
 // runs between them.
-spec fn is_joined(tiles: [Tile], pillars: [Corner], corner: Int) -> Bool {
+spec fn is_joined(tiles: [Tile], pillars: [Corner], corner: Corner) -> Bool {
+  require tiles.size == cell_count and corner < pillars.size
+
   (corner < 1 or is_open_from(tiles, corner - 1, :up) or pillars[corner - 1] == pillars[corner])
     and (corner < columns
       or is_open_from(tiles, corner - columns, :left)
@@ -85,9 +96,36 @@ fn merge(edit pillars: List<Corner>, lost: Corner, kept: Corner) {
 
 // Whether a corner is in the middle of four hollow cells, and so touches no wall.
 pub fn is_in_room(tiles: [Tile], corner: Corner) -> Bool {
+  require tiles.size == cell_count
+
   is_open_from(tiles, corner, :up)
     and is_open_from(tiles, corner, :left)
     and is_open_from(tiles, corner - 1, :up)
+}
+
+// Whether some corners take in the whole of each room that they touch, and the rest of them are all
+// on one pillar.
+pub spec fn is_blind(tiles: [Tile], pillars: [Corner], corners: [Int], pillar: Corner) -> Bool {
+  require tiles.size == cell_count and pillars.size == corner_count
+
+  every corner: Corner {
+    if corners.has(corner) {
+      if is_in_room(tiles, corner) {
+        corners.has(corner - columns)
+          and corners.has(corner - 1)
+          and corners.has(corner + 1)
+          and corners.has(corner + columns)
+      } else {
+        pillars[corner] == pillar
+      }
+    }
+  }
+}
+
+pub spec fn are_all_on(pillars: [Corner], corners: [Int], pillar: Corner) -> Bool {
+  every corner, its_pillar in pillars {
+    if corners.has(corner) { its_pillar == pillar }
+  }
 }
 
 // Each corner in a room is a tiny pillar, which lets a draft spread out as it crosses. But a room
@@ -97,6 +135,12 @@ fn still_blind_rooms(tiles: [Tile], edit pillars: List<Corner>) {
   claim pillars.size == corner_count
   claim every corner: Corner {
     is_in_room(tiles, corner) or pillars[corner] == (old pillars)[corner]
+  }
+
+  claim every corners: List<Int> {
+    every pillar: Corner {
+      if is_blind(tiles, old pillars, corners, pillar) { are_all_on(pillars, corners, pillar) }
+    }
   }
 
   // Take every room to be blind at first.
@@ -120,6 +164,11 @@ fn still_blind_rooms(tiles: [Tile], edit pillars: List<Corner>) {
 pub type Maze { pub readonly tiles: List<Tile>, pub readonly pillars: List<Corner> }
   claim @tiles.size == cell_count and @pillars.size == corner_count
   claim every corner in 0..corner_count { is_joined(@tiles, @pillars, corner) }
+  claim every corners: List<Int> {
+    every pillar: Corner {
+      if is_blind(@tiles, @pillars, corners, pillar) { are_all_on(@pillars, corners, pillar) }
+    }
+  }
 
 pub fn Maze.new(tiles: [Tile]) -> Maze {
   require tiles.size == cell_count
