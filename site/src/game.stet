@@ -70,12 +70,12 @@ pub fn plan(cells: [Cell], tile: Tile) {
     toasts.show("A hole can't be erased, but Wall will fill it in.")
   }
 
-  @colony.works.draw(cells, tile)
+  @colony.draw(cells, tile)
   save()
 }
 
 pub fn accept_suggestion() {
-  @colony.works.plan_drawing(mounds.first_loop)
+  @colony.plan_drawing(mounds.first_loop)
   save()
 }
 

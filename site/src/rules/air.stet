@@ -27,6 +27,11 @@ pub type Air {
   // This goes from 0, for air that's used up, to 1 for the air outside.
   pub readonly freshness: List<F64>,
 }
+  claim @warmth.size == cell_count and @freshness.size == cell_count
+  // There's a pocket for each hollow cell of the maze, and for no other.
+  claim every cell: Cell {
+    @convection.draft.maze.tiles[cell].is_hollow() == @pockets.any(pocket => pocket.cell == cell)
+  }
 
 pub fn Air.new(tiles: [Tile]) -> Air {
   Air {
@@ -38,6 +43,11 @@ pub fn Air.new(tiles: [Tile]) -> Air {
 }
 
 fn find_pockets(tiles: [Tile]) -> List<Pocket> {
+  require tiles.size == cell_count
+  claim every cell: Cell {
+    tiles[cell].is_hollow() == result.any(pocket => pocket.cell == cell)
+  }
+
   var pockets = List<Pocket>()
   for cell in 0..cell_count {
     if not tiles[cell].is_hollow() { continue }
@@ -58,6 +68,8 @@ pub fn Air.percent_fresh(self, cell: Cell) -> Int {
 
 // Catches up with any tiles that have been dug or built.
 pub fn Air.fit_to(edit self, tiles: [Tile]) {
+  claim @convection.draft.maze.tiles == tiles
+
   if @convection.draft.maze.tiles == tiles { return }
   @convection = @convection.moved_to(Maze(tiles))
   @pockets = find_pockets(tiles)

@@ -4,9 +4,10 @@ import ./air { Air }
 import ./blueprint { heap_cell }
 import ./breaths { Breaths }
 import ./chores { survey }
-import ./earth { Earth }
+import ./earth { Earth, Tile }
 import ./gardens { Gardens }
-import ./grid { Cell, cell_count, level_of, sky_rows }
+import ./grid { Cell, Side, cell_count, level_of, sky_rows }
+import ./maze { is_open }
 import ./weather { Weather }
 import ./worker { Worker }
 import ./works { Works, queen_cell }
@@ -26,28 +27,56 @@ const seconds_to_starve = 6.0
 const queen_breath = 0.05
 const garden_breath = 0.07
 
-pub data Colony {
-  works: Works,
-  air: Air,
-  gardens: Gardens = Gardens(),
-  workers: List<Worker> = [],
-  breaths: Breaths = Breaths {},
-  goals_met: Int = 0,
-  weather: Weather = Weather { hours: first_morning },
+pub type Colony {
+  pub readonly works: Works,
+  pub readonly air: Air,
+  pub readonly gardens: Gardens,
+  pub readonly workers: List<Worker>,
+  pub readonly breaths: Breaths = Breaths {},
+  pub goals_met: Int = 0,
+  pub weather: Weather = Weather { hours: first_morning },
   // How long there has been food to spare, or if it's negative, how long it has been short.
   seconds_of_plenty: F64 = 0.0,
-  rng: Rng = random.new(1),
+  rng: Rng,
+}
+  // A colony never dies out, or outgrows what a save can hold.
+  claim 10 <= @workers.size <= 150
+  // The air's maze is the mound as it stands, so the claims about a draft are about that mound.
+  claim @air.convection.draft.maze.tiles == @works.earth.tiles
+
+// The figures that the page reads keep the air's rules, in the mound that it paints.
+pub proof fn the_air_fits_the_mound(colony: Colony, cell: Cell, side: Side) {
+  spec air = colony.air
+  claim air.flow(cell, side) == air.convection.draft.flow(cell, side)
+  claim if not is_open(colony.works.earth.tiles, cell, side) { air.flow(cell, side) == 0 }
+  claim air.draft_at(cell) == Side.all.sum(way => max(air.flow(cell, way), 0))
+  claim air.draft_at(cell) == Side.all.sum(way => max(-air.flow(cell, way), 0))
 }
 
-pub fn Colony.new(take earth: Earth, worker_count: Int = founders) -> Colony {
-  var colony = Colony { air: Air(earth.tiles), works: Works { earth } }
+pub fn Colony.new(
+  take earth: Earth,
+  worker_count: Int = founders,
+  take crops: Map<Cell, F64> = Map(),
+) -> Colony {
+  require founders <= worker_count <= most_workers
+
+  air = Air(earth.tiles)
+  var workers = List<Worker>(), rng = random.new(1)
   for _ in 0..worker_count {
-    cell = colony.rng.choice(colony.air.pockets)?.cell else queen_cell
-    colony.hatch(cell)
+    cell = rng.choice(air.pockets)?.cell else queen_cell
+    workers.push(hatchling(cell, edit rng))
   }
 
-  colony
+  Colony { works: Works { earth }, air, gardens: Gardens(crops), workers, rng }
 }
+
+fn hatchling(at: Cell, edit rng: Rng) -> Worker {
+  Worker { at, came_from: at, pace: 0.8 + 0.4 * rng.float() }
+}
+
+pub fn Colony.draw(edit self, cells: [Cell], tile: Tile) { @works.draw(cells, tile) }
+pub fn Colony.plan_drawing(edit self, drawing: Str) { @works.plan_drawing(drawing) }
+pub fn Colony.set_freshness(edit self, cell: Cell, share: F64) { @air.set_freshness(cell, share) }
 
 // The highest level that the workers can build at.
 pub fn Colony.reach(self) -> Int {
@@ -69,6 +98,11 @@ pub fn Colony.advance(edit self, seconds: F64) {
 
 fn Colony.step(edit self, seconds: F64) {
   @work(seconds)
+  if @workers.any(worker => worker.is_done()) {
+    @let_pellets_fall()
+    @hand_out_jobs()
+  }
+
   @breathe(seconds)
   @feed(seconds)
 }
@@ -76,7 +110,6 @@ fn Colony.step(edit self, seconds: F64) {
 // Moves on everything but the workers.
 pub fn Colony.breathe(edit self, seconds: F64) {
   @weather = @weather.after(seconds)
-  @air.fit_to(@works.earth.tiles)
   @air.breathe(queen_cell, queen_breath * seconds)
   for cell, _ in @gardens.crops { @air.breathe(cell, garden_breath * seconds) }
   @air.advance(seconds, @weather)
@@ -85,34 +118,43 @@ pub fn Colony.breathe(edit self, seconds: F64) {
 }
 
 fn Colony.work(edit self, seconds: F64) {
+  reach = @reach()
   for i in 0..@workers.size {
     @workers[i].advance(seconds, @works)
-    if @workers[i].is_done() { @complete_job(i) }
+    if @workers[i].is_done() {
+      complete_job(edit @workers[i], edit @works, edit @gardens, @air.freshness, reach)
+    }
   }
 
-  if not @workers.any(worker => worker.is_done()) { return }
-  reach = @reach()
-  for cell in 0..cell_count {
-    if @works.earth.piles[cell] > 0 { @works.let_fall(cell, reach) }
-  }
-
-  @hand_out_jobs()
+  @air.fit_to(@works.earth.tiles)
 }
 
 // The plans may have changed since a worker set out, so each job checks that it's still wanted.
-fn Colony.complete_job(edit self, i: Int) {
-  reach = @reach()
-  match @workers[i].job {
+fn complete_job(
+  edit worker: Worker,
+  edit works: Works,
+  edit gardens: Gardens,
+  freshness: [F64],
+  reach: Int,
+) {
+  match worker.job {
     :rest => {}
-    :finish(cell) => @works.finish(cell, reach)
-    :plant(cell) => _ = @gardens.plant(cell, @works.earth.tiles, @air.freshness)
-    :fetch(cell) => if @works.spare(cell) > 0 { @workers[i].load = @works.earth.pick_up(cell) }
+    :finish(cell) => works.finish(cell, reach)
+    :plant(cell) => _ = gardens.plant(cell, works.earth.tiles, freshness)
+    :fetch(cell) => if works.spare(cell) > 0 { worker.load = works.earth.pick_up(cell) }
     :deliver(cell) => {
-      if cell != heap_cell and @works.shortfall(cell) == 0 { return }
-      pellet = @workers[i].load.take() else panic("only a worker with a load delivers")
-      @works.earth.put_down(pellet, cell)
-      @works.finish(cell, reach)
+      if cell != heap_cell and works.shortfall(cell) == 0 { return }
+      pellet = worker.load.take() else panic("only a worker with a load delivers")
+      works.earth.put_down(pellet, cell)
+      works.finish(cell, reach)
     }
+  }
+}
+
+fn Colony.let_pellets_fall(edit self) {
+  reach = @reach()
+  for cell in 0..cell_count {
+    if @works.earth.piles[cell] > 0 { @works.let_fall(cell, reach) }
   }
 }
 
@@ -135,17 +177,21 @@ fn Colony.feed(edit self, seconds: F64) {
     else => min(@seconds_of_plenty, 0.0) - seconds
   }
 
-  if @seconds_of_plenty >= seconds_to_hatch { @hatch(queen_cell) }
-  if @seconds_of_plenty <= -seconds_to_starve { @starve() }
+  if surplus > 0 and @seconds_of_plenty >= seconds_to_hatch { @hatch() }
+  if surplus < 0 and @seconds_of_plenty <= -seconds_to_starve { @starve() }
 }
 
-fn Colony.hatch(edit self, at: Cell) {
-  @workers.push(Worker { at, came_from: at, pace: 0.8 + 0.4 * @rng.float() })
+fn Colony.hatch(edit self) {
+  require @workers.size < most_workers
+
+  @workers.push(hatchling(queen_cell, edit @rng))
   @seconds_of_plenty = 0.0
 }
 
 // A worker that's carrying a pellet lives to put it down, or that pellet would be lost.
 fn Colony.starve(edit self) {
+  require @workers.size > founders
+
   i = @workers.find_last_where(worker => worker.load is none) else return
   _ = @workers.remove(i)
   @seconds_of_plenty = 0.0

@@ -11,7 +11,7 @@ test "a colony that's left alone stays stuffy and small" {
 
 test "the first loop pays for itself and feeds more workers, who starve if it's blocked" {
   var colony = mounds.founding()
-  colony.works.plan_drawing(mounds.first_loop)
+  colony.plan_drawing(mounds.first_loop)
   colony.advance(30.0)
   expect colony.works.plans.is_empty() and colony.air.convection.loop_count() == 1
   colony.advance(70.0)
@@ -19,7 +19,7 @@ test "the first loop pays for itself and feeds more workers, who starve if it's 
   // It airs one of the two gardens.
   expect colony.workers.size == 10 + 4
 
-  colony.works.erase([spot(2, 1)])
+  colony.draw([spot(2, 1)], :sky)
   colony.advance(120.0)
   expect colony.workers.size == 10
 }
@@ -84,6 +84,7 @@ test "however the plans keep changing, no pellet is lost and nothing is left in 
     earth = colony.works.earth
     expect earth.ledger().carried == colony.workers.count(worker => worker.load is not none)
     expect not has_floating_tiles(earth.tiles)
+    expect colony.air.pockets == Air(earth.tiles).pockets
   }
 
   // Once the plans are dropped, every spare pellet finds its way to the heap.
@@ -91,4 +92,13 @@ test "however the plans keep changing, no pellet is lost and nothing is left in 
   colony.advance(90.0)
   ledger = colony.works.earth.ledger()
   expect ledger.carried == 0 and ledger.spare == colony.works.earth.piles[heap_cell]
+}
+
+test "hatching stops at 150 workers, however much food there is" {
+  drawing = "{"-".repeat(41)}\n{"g".repeat(41)}\n{"g".repeat(41)}\no"
+  crops = Map.of(blueprint.read_drawing(drawing)[..82], ((cell, _)) => (cell, 1.0))
+  var colony = Colony(blueprint.build(drawing), worker_count: 149, crops: crops)
+  colony.advance(4.0)
+  expect colony.gardens.workers_fed() > 150
+  expect colony.workers.size == 150 and colony.workers_fed() == 150
 }

@@ -96,9 +96,9 @@ test "the proof covers a shaft, a fork and a room, but not a wide mouth or a loo
 // tiles wide, below a top row that's `mouth` wide.
 fn drafts_down_a_shaft(mouth: Int) -> List<Int> {
   var colony = mounds.founding()
-  colony.works.plan_drawing(mounds.first_loop)
-  colony.works.draw(List.filled_by(mouth, i => spot(1 + i, -3)), :tunnel)
-  for level in -6..=-4 { colony.works.draw([spot(1, level), spot(2, level)], :tunnel) }
+  colony.plan_drawing(mounds.first_loop)
+  colony.draw(List.filled_by(mouth, i => spot(1 + i, -3)), :tunnel)
+  for level in -6..=-4 { colony.draw([spot(1, level), spot(2, level)], :tunnel) }
   colony.advance(63.0)
   expect colony.works.plans.is_empty() and colony.air.draft_at(spot(1, -2)) > 20
   [-3, -4, -5, -6].map(

@@ -32,7 +32,7 @@ const cathedral = """
 test "the game can be won from its first chamber, with the goals in order" {
   set_time_limit(120s)
   var colony = mounds.founding()
-  colony.works.plan_drawing(cathedral)
+  colony.plan_drawing(cathedral)
   expect not goals.any(goal => goal.is_met(colony))
   for goal in goals {
     while not goal.is_met(colony) {

@@ -1,7 +1,6 @@
 // The mounds that come with the page.
 import ./blueprint
 import ./colony { Colony }
-import ./gardens { Gardens }
 
 // The founders have dug one chamber, plugged the way in, and piled the rest on top.
 const first_chamber = """
@@ -77,10 +76,10 @@ pub fn founding() -> Colony { Colony(blueprint.build(first_chamber)) }
 
 // The old mound, after a day and a night in which its air and its gardens have settled.
 pub fn grown() -> Colony {
-  var colony = Colony(blueprint.build(old_mound), worker_count: old_mound_workers)
   chambers = blueprint.read_drawing(old_mound).filter(((_, tile)) => tile == :garden)
-  colony.gardens = Gardens(Map.of(chambers, ((cell, _)) => (cell, 0.5)))
+  crops = Map.of(chambers, ((cell, _)) => (cell, 0.5))
+  var colony = Colony(blueprint.build(old_mound), worker_count: old_mound_workers, crops: crops)
   for _ in 0..260 { colony.breathe(0.2) }
-  colony.works.plan_drawing(new_turret)
+  colony.plan_drawing(new_turret)
   colony
 }

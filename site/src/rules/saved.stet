@@ -6,7 +6,6 @@ import json { Json }
 import ./blueprint { heap_cell }
 import ./colony { Colony, founders, most_workers }
 import ./earth { Earth, Pellet, Tile }
-import ./gardens { Gardens }
 import ./grid { Cell, cell_count }
 
 type Share = F64 where 0.0 <= it <= 1.0
@@ -55,14 +54,14 @@ pub fn Saved.of(colony: Colony) -> Saved {
 
 // Returns none if no colony could have been built this way.
 pub fn Saved.restore(self) -> Colony? {
-  var colony = Colony(try @rebuild_earth(), worker_count: @workers)
+  crops = Map.of(@crops, ((cell, health)) => (cell, F64(health)))
+  var colony = Colony(try @rebuild_earth(), worker_count: @workers, crops: crops)
   for (cell, tile) in @plans {
     if tile == :soil { return none }
-    colony.works.draw([cell], tile)
+    colony.draw([cell], tile)
   }
 
-  for (cell, share) in @freshness { colony.air.set_freshness(cell, share) }
-  colony.gardens = Gardens(Map.of(@crops, ((cell, health)) => (cell, F64(health))))
+  for (cell, share) in @freshness { colony.set_freshness(cell, share) }
   colony.weather.hours = @hours
   colony.goals_met = @goals_met
   colony

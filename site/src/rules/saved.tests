@@ -4,9 +4,9 @@ import ./mounds
 
 test "a busy colony comes back as it was, but with its loads on the heap" {
   var colony = mounds.founding()
-  colony.works.plan_drawing(mounds.first_loop)
+  colony.plan_drawing(mounds.first_loop)
   colony.advance(6.0)
-  colony.works.erase([spot(-1, 1)])
+  colony.draw([spot(-1, 1)], :sky)
   before = colony.works.earth.ledger()
   expect before.carried > 0
 
