@@ -34,6 +34,8 @@ pub type Air {
   }
 
 pub fn Air.new(tiles: [Tile]) -> Air {
+  claim result.convection.draft.maze.tiles == tiles
+
   Air {
     convection: Convection(Maze(tiles)),
     pockets: find_pockets(tiles),
@@ -81,6 +83,8 @@ pub fn Air.set_freshness(edit self, cell: Cell, share: F64) { @freshness[cell] =
 pub fn Air.breathe(edit self, cell: Cell, share: F64) { @freshness[cell] /= 1.0 + share }
 
 pub fn Air.advance(edit self, seconds: F64, weather: Weather) {
+  claim @convection.draft.maze.tiles == old @convection.draft.maze.tiles
+
   warmth = @pockets.map(pocket => @next_warmth(pocket, seconds, weather))
   for i, pocket in @pockets { @warmth[pocket.cell] = warmth[i] }
   @convection.settle(@warmth)

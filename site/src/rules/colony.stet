@@ -4,7 +4,7 @@ import ./air { Air }
 import ./blueprint { heap_cell }
 import ./breaths { Breaths }
 import ./chores { survey }
-import ./earth { Earth, Tile }
+import ./earth { Earth, Pellet, Tile }
 import ./gardens { Gardens }
 import ./grid { Cell, Side, cell_count, level_of, sky_rows }
 import ./maze { is_open }
@@ -43,6 +43,18 @@ pub type Colony {
   claim 10 <= @workers.size <= 150
   // The air's maze is the mound as it stands, so the claims about a draft are about that mound.
   claim @air.convection.draft.maze.tiles == @works.earth.tiles
+  claim are_loads_held(@workers, @works.earth)
+
+// A pellet that's carried has exactly one worker under it, and no worker holds any other pellet.
+spec fn are_loads_held(workers: [Worker], earth: Earth) -> Bool {
+  every pellet: Pellet {
+    workers.sum(worker => holds(worker, pellet)) == earth.bearers(pellet)
+  }
+}
+
+spec fn holds(worker: Worker, pellet: Pellet) -> Int {
+  if worker.load == pellet { 1 } else { 0 }
+}
 
 // The figures that the page reads keep the air's rules, in the mound that it paints.
 pub proof fn the_air_fits_the_mound(colony: Colony, cell: Cell, side: Side) {
@@ -59,6 +71,7 @@ pub fn Colony.new(
   take crops: Map<Cell, F64> = Map(),
 ) -> Colony {
   require founders <= worker_count <= most_workers
+  require not earth.places.has(:carried)
 
   air = Air(earth.tiles)
   var workers = List<Worker>(), rng = random.new(1)
@@ -120,6 +133,8 @@ pub fn Colony.breathe(edit self, seconds: F64) {
 fn Colony.work(edit self, seconds: F64) {
   reach = @reach()
   for i in 0..@workers.size {
+    invariant are_loads_held(@workers, @works.earth)
+
     @workers[i].advance(seconds, @works)
     if @workers[i].is_done() {
       complete_job(edit @workers[i], edit @works, edit @gardens, @air.freshness, reach)
@@ -137,11 +152,19 @@ fn complete_job(
   freshness: [F64],
   reach: Int,
 ) {
+  // A pellet is lifted or set down only as this worker takes it or lets it go.
+  claim every pellet: Pellet {
+    works.earth.bearers(pellet) - (old works).earth.bearers(pellet)
+      == holds(worker, pellet) - holds(old worker, pellet)
+  }
+
   match worker.job {
     :rest => {}
     :finish(cell) => works.finish(cell, reach)
     :plant(cell) => _ = gardens.plant(cell, works.earth.tiles, freshness)
-    :fetch(cell) => if works.spare(cell) > 0 { worker.load = works.earth.pick_up(cell) }
+    :fetch(cell) => if worker.load is none and works.spare(cell) > 0 {
+      worker.load = works.earth.pick_up(cell)
+    }
     :deliver(cell) => {
       if cell != heap_cell and works.shortfall(cell) == 0 { return }
       pellet = worker.load.take() else panic("only a worker with a load delivers")

@@ -102,3 +102,15 @@ test "hatching stops at 150 workers, however much food there is" {
   expect colony.gardens.workers_fed() > 150
   expect colony.workers.size == 150 and colony.workers_fed() == 150
 }
+
+test "a hungry colony loses a worker whose jaws are empty, or else nobody" {
+  var colony = Colony(blueprint.build("-----\n..o..\n..o..\nooooo"), worker_count: 12)
+  for i in 1..12 {
+    colony.workers[i].load = colony.works.earth.pick_up(heap_cell)
+  }
+
+  for _ in 0..2 {
+    colony.feed(seconds_to_starve)
+    expect colony.workers.size == 11 and colony.workers.all(worker => worker.load is not none)
+  }
+}

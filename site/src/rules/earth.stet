@@ -62,6 +62,15 @@ pub fn Earth.new() -> Earth {
 // How many pellets at a cell aren't part of its tile.
 pub fn Earth.loose(self, cell: Cell) -> Int { @piles[cell] - cost(@tiles[cell], cell) }
 
+// How many workers should be under a pellet.
+pub spec fn Earth.bearers(self, pellet: Pellet) -> Int {
+  if @places[pellet] == :carried { 1 } else { 0 }
+}
+
+pub spec fn Earth.carries_same_as(self, other: Earth) -> Bool {
+  every pellet: Pellet { @bearers(pellet) == other.bearers(pellet) }
+}
+
 pub fn Earth.pellets_at(self, cell: Cell) -> List<Pellet> {
   var found = List<Pellet>()
   for pellet, place in @places {
@@ -73,6 +82,10 @@ pub fn Earth.pellets_at(self, cell: Cell) -> List<Pellet> {
 
 // Turns soil into a tunnel, and leaves its pellets lying there.
 pub fn Earth.dig(edit self, cell: Cell) {
+  claim @carries_same_as(old self)
+  claim @tiles
+    == if old @tiles[cell] == :soil { (old @tiles).with_item_at(cell, :tunnel) } else { old @tiles }
+
   if @tiles[cell] != :soil { return }
   first = (cell - first_underground) * pellets_per_hole
   @places[first] = :at(cell)
@@ -100,6 +113,9 @@ pub fn Earth.pick_up(edit self, cell: Cell) -> Pellet? {
     old @places[pellet] == :at(cell) and @places[pellet] == :carried
   }
 
+  claim @tiles == old @tiles
+  claim every other: Pellet { result == other or @places[other] == (old @places)[other] }
+
   if @loose(cell) == 0 { return none }
   pellet = @places.find_last_where(place => place == :at(cell)) else panic("a pile has pellets")
   @places[pellet] = :carried
@@ -109,7 +125,7 @@ pub fn Earth.pick_up(edit self, cell: Cell) -> Pellet? {
 
 pub fn Earth.put_down(edit self, pellet: Pellet, cell: Cell) {
   require @places[pellet] == :carried
-  claim @places[pellet] == :at(cell)
+  claim @places == (old @places).with_item_at(pellet, :at(cell)) and @tiles == old @tiles
 
   @places[pellet] = :at(cell)
   @piles[cell] += 1

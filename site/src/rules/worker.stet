@@ -39,6 +39,8 @@ pub fn Worker.share_of_job_left(self) -> F64 { @seconds_left / seconds_for(@job)
 
 // Walks or works for a while.
 pub fn Worker.advance(edit self, seconds: F64, works: Works) {
+  claim @load == old @load
+
   if not works.is_walkable(@at) or not works.is_walkable(@route.last() else @at) {
     // The way has been taken down, so it drops to a footing and thinks again.
     at = works.landing(@at)
@@ -60,6 +62,8 @@ pub fn Worker.advance(edit self, seconds: F64, works: Works) {
 }
 
 pub fn Worker.take_job(edit self, edit chores: Chores, works: Works, edit rng: Rng) {
+  claim @load == old @load
+
   (job, route) = @choose(chores, works) else (Job.rest, stroll(works, @at, edit rng))
   chores.cross_off(job)
   @job = job

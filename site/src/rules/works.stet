@@ -96,6 +96,8 @@ pub fn Works.is_ready(self, cell: Cell, reach: Int) -> Bool {
 
 // Carries out a cell's plan, if that's ready.
 pub fn Works.finish(edit self, cell: Cell, reach: Int) {
+  claim @earth.carries_same_as(old @earth)
+
   if not @is_ready(cell, reach) { return }
   tile = @target(cell)
   @earth.dig(cell)
@@ -110,6 +112,8 @@ pub fn Works.landing(self, cell: Cell) -> Cell {
 
 // Lets the pellets fall from a cell that has been taken down or abandoned.
 pub fn Works.let_fall(edit self, cell: Cell, reach: Int) {
+  claim @earth.carries_same_as(old @earth) and @earth.tiles == old @earth.tiles
+
   if @is_walkable(cell) or (@plans.has(cell) and @is_workable(cell, reach)) { return }
   landing = @landing(cell)
   while @earth.pick_up(cell) is some(pellet) { @earth.put_down(pellet, landing) }
