@@ -10,7 +10,7 @@ import ./grid { Cell, Side, cell_count, level_of, sky_rows }
 import ./maze { is_open }
 import ./weather { Weather }
 import ./worker { Worker }
-import ./works { Works, queen_cell }
+import ./works { Works, is_habitable, queen_cell }
 
 // The queen feeds the founders herself, so a colony never dies out.
 pub const founders = 10
@@ -44,6 +44,8 @@ pub type Colony {
   // The air's maze is the mound as it stands, so the claims about a draft are about that mound.
   claim @air.convection.draft.maze.tiles == @works.earth.tiles
   claim are_loads_held(@workers, @works.earth)
+  // Nothing is ever built on the queen's cell or the heap.
+  claim @works.is_sound()
 
 // A pellet that's carried has exactly one worker under it, and no worker holds any other pellet.
 spec fn are_loads_held(workers: [Worker], earth: Earth) -> Bool {
@@ -71,7 +73,7 @@ pub fn Colony.new(
   take crops: Map<Cell, F64> = Map(),
 ) -> Colony {
   require founders <= worker_count <= most_workers
-  require not earth.places.has(:carried)
+  require is_habitable(earth) and not earth.places.has(:carried)
 
   air = Air(earth.tiles)
   var workers = List<Worker>(), rng = random.new(1)
@@ -110,6 +112,9 @@ pub fn Colony.advance(edit self, seconds: F64) {
 }
 
 fn Colony.step(edit self, seconds: F64) {
+  // Workers only do what was planned. Ten reach four tiles up, and every four more add one.
+  claim @works.follows_plans_of(old @works, 4 + (old @workers.size - 10) / 4)
+
   @work(seconds)
   if @workers.any(worker => worker.is_done()) {
     @let_pellets_fall()
@@ -131,9 +136,12 @@ pub fn Colony.breathe(edit self, seconds: F64) {
 }
 
 fn Colony.work(edit self, seconds: F64) {
+  claim @works.follows_plans_of(old @works, old @reach())
+
   reach = @reach()
   for i in 0..@workers.size {
     invariant are_loads_held(@workers, @works.earth)
+    invariant @works.is_sound() and @works.follows_plans_of(old @works, reach)
 
     @workers[i].advance(seconds, @works)
     if @workers[i].is_done() {
@@ -152,6 +160,9 @@ fn complete_job(
   freshness: [F64],
   reach: Int,
 ) {
+  proved require works.is_sound()
+  claim works.is_sound() and works.follows_plans_of(old works, reach)
+
   // A pellet is lifted or set down only as this worker takes it or lets it go.
   claim every pellet: Pellet {
     works.earth.bearers(pellet) - (old works).earth.bearers(pellet)
@@ -175,6 +186,8 @@ fn complete_job(
 }
 
 fn Colony.let_pellets_fall(edit self) {
+  claim @works.earth.tiles == old @works.earth.tiles and identical(@works.plans, old @works.plans)
+
   reach = @reach()
   for cell in 0..cell_count {
     if @works.earth.piles[cell] > 0 { @works.let_fall(cell, reach) }

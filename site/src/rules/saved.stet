@@ -7,6 +7,7 @@ import ./blueprint { heap_cell }
 import ./colony { Colony, founders, most_workers }
 import ./earth { Earth, Pellet, Tile }
 import ./grid { Cell, cell_count }
+import ./works { is_habitable }
 
 type Share = F64 where 0.0 <= it <= 1.0
 type WorkerCount = Int where founders <= it <= most_workers
@@ -52,7 +53,7 @@ pub fn Saved.of(colony: Colony) -> Saved {
   }
 }
 
-// Returns none if no colony could have been built this way.
+// Returns none if its pellets don't pay for its tiles, or it has no room for the queen or the heap.
 pub fn Saved.restore(self) -> Colony? {
   crops = Map.of(@crops, ((cell, health)) => (cell, F64(health)))
   var colony = Colony(try @rebuild_earth(), worker_count: @workers, crops: crops)
@@ -86,5 +87,5 @@ fn Saved.rebuild_earth(self) -> Earth? {
     if not earth.shape(cell, tile) { return none }
   }
 
-  earth
+  if is_habitable(earth) { earth } else { none }
 }

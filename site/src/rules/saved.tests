@@ -33,3 +33,21 @@ test "a save is refused if it has a wall that was never dug for" {
   for pellet in 0..3 { saved.pellets.push((pellet, spot(0, 3))) }
   expect saved.restore() is none
 }
+
+// Without a cell to hatch in, the workers used to fall through the soil, and every frame panicked.
+test "a save is refused if the queen has no cell" {
+  var saved = Saved.of(mounds.founding())
+  saved.tiles.clear()
+  expect saved.restore() is none
+}
+
+test "a save is refused if it builds on the heap, plans soil, or buries a pellet" {
+  var saved = Saved.of(mounds.founding())
+  spare = saved.pellets.find_where(((_, cell)) => cell == heap_cell) else panic("the heap is empty")
+  each(
+    saved.tiles.push((heap_cell, :wall)),
+    saved.plans.push((spot(0, 1), :soil)),
+    saved.pellets.push((saved.pellets[spare].0, spot(9, -5))),
+  )
+  expect saved.restore() is none
+}

@@ -10,8 +10,37 @@ pub data Works { earth: Earth, plans: Map<Cell, Tile> = Map() }
 // What a cell will be when the work is done.
 pub fn Works.target(self, cell: Cell) -> Tile { @plans.get(cell) else @earth.tiles[cell] }
 
+// The queen has her cell and the heap has its place.
+pub fn is_habitable(earth: Earth) -> Bool {
+  earth.tiles[queen_cell] == :tunnel and earth.tiles[heap_cell] == :sky
+}
+
+// The earth is habitable, and no plan would change that, or asks for soil or for sky underground.
+pub spec fn Works.is_sound(self) -> Bool {
+  is_habitable(@earth)
+    and not @plans.has(queen_cell)
+    and not @plans.has(heap_cell)
+    and every cell, tile in @plans {
+      tile.is_made() or (tile == :sky and not is_underground(cell))
+    }
+}
+
+// Whether all that has happened to the tiles and plans is that some plans were carried out, with
+// nothing built in the sky above level `reach`.
+pub spec fn Works.follows_plans_of(self, before: Works, reach: Int) -> Bool {
+  every cell: Cell {
+    (@earth.tiles[cell] == before.earth.tiles[cell] and @plans.get(cell) == before.plans.get(cell))
+      or (before.plans.get(cell) == @earth.tiles[cell]
+        and not @plans.has(cell)
+        and (before.earth.tiles[cell] != :sky or level_of(cell) <= max(reach, 1)))
+  }
+}
+
 // Asks for a tile at each of some cells. Asking for sky erases them.
 pub fn Works.draw(edit self, cells: [Cell], tile: Tile) {
+  claim identical(@earth, old @earth)
+  claim if old @is_sound() { @is_sound() }
+
   if tile == :sky { return @erase(cells) }
   for cell in cells { @plan(cell, tile) }
 }
@@ -29,6 +58,9 @@ pub fn Works.plan(edit self, cell: Cell, tile: Tile) {
 }
 
 pub fn Works.plan_drawing(edit self, drawing: Str) {
+  claim identical(@earth, old @earth)
+  claim if old @is_sound() { @is_sound() }
+
   for (cell, tile) in read_drawing(drawing) { @plan(cell, tile) }
 }
 
@@ -96,6 +128,7 @@ pub fn Works.is_ready(self, cell: Cell, reach: Int) -> Bool {
 
 // Carries out a cell's plan, if that's ready.
 pub fn Works.finish(edit self, cell: Cell, reach: Int) {
+  claim if old @is_sound() { @is_sound() and @follows_plans_of(old self, reach) }
   claim @earth.carries_same_as(old @earth)
 
   if not @is_ready(cell, reach) { return }
@@ -113,6 +146,7 @@ pub fn Works.landing(self, cell: Cell) -> Cell {
 // Lets the pellets fall from a cell that has been taken down or abandoned.
 pub fn Works.let_fall(edit self, cell: Cell, reach: Int) {
   claim @earth.carries_same_as(old @earth) and @earth.tiles == old @earth.tiles
+  claim identical(@plans, old @plans)
 
   if @is_walkable(cell) or (@plans.has(cell) and @is_workable(cell, reach)) { return }
   landing = @landing(cell)
