@@ -56,7 +56,7 @@ pub fn advance(seconds: F64) {
 fn check_goal() {
   goal = goals.get(@colony.goals_met) else return
   if not goal.is_met(@colony) { return }
-  @colony.goals_met += 1
+  @colony.meet_goal()
   toasts.show("Goal met: {goal.title}", kind: :success)
 }
 

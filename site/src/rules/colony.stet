@@ -33,8 +33,8 @@ pub type Colony {
   pub readonly gardens: Gardens,
   pub readonly workers: List<Worker>,
   pub readonly breaths: Breaths = Breaths {},
-  pub goals_met: Int = 0,
-  pub weather: Weather = Weather { hours: first_morning },
+  pub readonly goals_met: Int,
+  pub readonly weather: Weather,
   // How long there has been food to spare, or if it's negative, how long it has been short.
   seconds_of_plenty: F64 = 0.0,
   rng: Rng,
@@ -46,6 +46,22 @@ pub type Colony {
   claim are_loads_held(@workers, @works.earth)
   // Nothing is ever built on the queen's cell or the heap.
   claim @works.is_sound()
+  // `advance` is only left out because the air changes between its steps.
+  claim every method except [advance] { planted_freshest_first(@works, @gardens, old self) }
+
+// Whether no new crop had staler air than a chamber that was empty then, and still is.
+spec fn planted_freshest_first(works: Works, gardens: Gardens, before: Colony) -> Bool {
+  every planted: Cell {
+    every empty: Cell {
+      if gardens.crops.has(planted)
+          and not before.gardens.crops.has(planted)
+          and before.gardens.is_empty_chamber(before.works.earth.tiles, empty)
+          and gardens.is_empty_chamber(works.earth.tiles, empty) {
+        not (before.air.freshness[empty] > before.air.freshness[planted])
+      }
+    }
+  }
+}
 
 // A pellet that's carried has exactly one worker under it, and no worker holds any other pellet.
 spec fn are_loads_held(workers: [Worker], earth: Earth) -> Bool {
@@ -71,6 +87,8 @@ pub fn Colony.new(
   take earth: Earth,
   worker_count: Int = founders,
   take crops: Map<Cell, F64> = Map(),
+  hours: F64 = first_morning,
+  goals_met: Int = 0,
 ) -> Colony {
   require founders <= worker_count <= most_workers
   require is_habitable(earth) and not earth.places.has(:carried)
@@ -82,7 +100,15 @@ pub fn Colony.new(
     workers.push(hatchling(cell, edit rng))
   }
 
-  Colony { works: Works { earth }, air, gardens: Gardens(crops), workers, rng }
+  Colony {
+    works: Works { earth },
+    air,
+    gardens: Gardens(crops),
+    workers,
+    goals_met,
+    weather: Weather { hours },
+    rng,
+  }
 }
 
 fn hatchling(at: Cell, edit rng: Rng) -> Worker {
@@ -91,6 +117,7 @@ fn hatchling(at: Cell, edit rng: Rng) -> Worker {
 
 pub fn Colony.draw(edit self, cells: [Cell], tile: Tile) { @works.draw(cells, tile) }
 pub fn Colony.plan_drawing(edit self, drawing: Str) { @works.plan_drawing(drawing) }
+pub fn Colony.meet_goal(edit self) { @goals_met += 1 }
 pub fn Colony.set_freshness(edit self, cell: Cell, share: F64) { @air.set_freshness(cell, share) }
 
 // The highest level that the workers can build at.
@@ -107,6 +134,10 @@ pub fn Colony.height(self) -> Int {
 }
 
 pub fn Colony.advance(edit self, seconds: F64) {
+  // Crops only come from a step's workers, so none can go round the claims on a step.
+  claim never uses Gardens.new
+  claim never uses Gardens.plant except [Colony.step]
+
   steps = (seconds / longest_step).ceil().to_int() else panic("a time is finite")
   for _ in 0..steps { @step(seconds / F64(steps)) }
 }
@@ -127,6 +158,12 @@ fn Colony.step(edit self, seconds: F64) {
 
 // Moves on everything but the workers.
 pub fn Colony.breathe(edit self, seconds: F64) {
+  claim identical(@works, old @works)
+  claim every cell: Cell {
+    @gardens.crops.has(cell)
+      == ((old @gardens).crops.has(cell) and @works.earth.tiles[cell] == :garden)
+  }
+
   @weather = @weather.after(seconds)
   @air.breathe(queen_cell, queen_breath * seconds)
   for cell, _ in @gardens.crops { @air.breathe(cell, garden_breath * seconds) }
@@ -141,6 +178,7 @@ fn Colony.work(edit self, seconds: F64) {
   reach = @reach()
   for i in 0..@workers.size {
     invariant are_loads_held(@workers, @works.earth)
+    invariant planted_freshest_first(@works, @gardens, old self)
     invariant @works.is_sound() and @works.follows_plans_of(old @works, reach)
 
     @workers[i].advance(seconds, @works)
@@ -160,8 +198,16 @@ fn complete_job(
   freshness: [F64],
   reach: Int,
 ) {
-  proved require works.is_sound()
+  proved require works.is_sound() and freshness.size == cell_count
   claim works.is_sound() and works.follows_plans_of(old works, reach)
+
+  // A new crop is in the empty chamber that's freshest now, whichever was when the worker set out.
+  claim every cell: Cell {
+    gardens.crops.has(cell)
+      == ((old gardens).crops.has(cell)
+        or (old worker.job == :plant(cell)
+          and (old gardens).freshest_empty(old works.earth.tiles, freshness) == cell))
+  }
 
   // A pellet is lifted or set down only as this worker takes it or lets it go.
   claim every pellet: Pellet {

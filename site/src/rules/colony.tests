@@ -114,3 +114,15 @@ test "a hungry colony loses a worker whose jaws are empty, or else nobody" {
     expect colony.workers.size == 11 and colony.workers.all(worker => worker.load is not none)
   }
 }
+
+test "a worker doesn't plant a chamber that another overtook while it walked" {
+  (first_choice, overtaker) = (spot(-4, -2), spot(4, -2))
+  var colony = Colony(blueprint.build("---------\n....#....\n....#....\ngooooooog"))
+  colony.set_freshness(first_choice, 0.6)
+  colony.advance(0.1)
+  expect colony.workers.count(worker => worker.job == :plant(first_choice)) == 1
+
+  colony.set_freshness(overtaker, 1.0)
+  colony.advance(15.0)
+  expect colony.gardens.crops.keys() == [overtaker, first_choice]
+}

@@ -12,6 +12,9 @@ const seconds_to_grow = 10.0
 
 // Each planted chamber has a health, from 0 to 1.
 pub type Gardens { pub readonly crops: Map<Cell, F64> }
+  claim every method except [plant] {
+    every cell, _ in @crops { (old @crops).has(cell) }
+  }
 
 pub fn Gardens.new(take crops: Map<Cell, F64> = Map()) -> Gardens { Gardens { crops } }
 
@@ -73,6 +76,10 @@ pub fn Gardens.plant(edit self, cell: Cell, tiles: [Tile], freshness: [F64]) -> 
 }
 
 pub fn Gardens.grow(edit self, seconds: F64, tiles: [Tile], freshness: [F64]) {
+  claim every cell: Cell {
+    @crops.has(cell) == ((old @crops).has(cell) and tiles.get(cell) == :garden)
+  }
+
   @crops.retain((cell, _) => tiles[cell] == :garden)
   for cell, edit health in @crops {
     limit = ((freshness[cell] - stale_air) / (good_air - stale_air)).clamp(0.0, 1.0)

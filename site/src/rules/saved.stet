@@ -56,15 +56,19 @@ pub fn Saved.of(colony: Colony) -> Saved {
 // Returns none if its pellets don't pay for its tiles, or it has no room for the queen or the heap.
 pub fn Saved.restore(self) -> Colony? {
   crops = Map.of(@crops, ((cell, health)) => (cell, F64(health)))
-  var colony = Colony(try @rebuild_earth(), worker_count: @workers, crops: crops)
+  var colony = Colony(
+    try @rebuild_earth(),
+    worker_count: @workers,
+    crops: crops,
+    hours: @hours,
+    goals_met: @goals_met,
+  )
   for (cell, tile) in @plans {
     if tile == :soil { return none }
     colony.draw([cell], tile)
   }
 
   for (cell, share) in @freshness { colony.set_freshness(cell, share) }
-  colony.weather.hours = @hours
-  colony.goals_met = @goals_met
   colony
 }
 
