@@ -1,4 +1,4 @@
-import test_tabs { open_tab, wait }
+import test_tabs { becomes_true, css, open_tab, wait }
 import ./playing { draw, figures, ledger, names_at, new_colony, time_shown }
 
 with test_tabs
@@ -61,4 +61,35 @@ test "the game goes on when it can't save, and says so" {
   draw(tab, [(-3, -2)])
   wait(6s)
   expect tab.is_visible("This browser isn't saving your colony.") and ledger(tab)[0] == 32
+}
+
+// The loop is broken before the reload, or else the goal would simply be met again.
+test "a goal stays met after a reload, though its draft has gone" {
+  set_time_limit(120s)
+  tab = new_colony()
+  tab.click("Draw it for me")
+  tab.click("Triple speed")
+  expect becomes_true(15s, () => tab.is_visible("Goal 2 of 6"))
+  wait(3s)
+  tab.click("Erase")
+  draw(tab, [(2, 4)])
+  wait(8s)
+  expect tab.is_visible("No chimney is drawing.")
+  tab.reload()
+  wait(500ms)
+  expect tab.texts(css(".guide h3")) == ["Raise 18 workers"]
+}
+
+test "a tab that's visiting the grown mound comes home to what another tab has drawn" {
+  first = new_colony()
+  first.click("Grown mound")
+  second = open_tab("/")
+  second.resize(900, 600)
+  second.set_frame_rate(4)
+  wait(500ms)
+  draw(second, [(4, -4)])
+  wait(500ms)
+  first.click("Back to your colony")
+  wait(500ms)
+  expect names_at(first, [(4, -4)]) == ["Planned tunnel"]
 }

@@ -92,6 +92,8 @@ pub fn Colony.new(
 ) -> Colony {
   require founders <= worker_count <= most_workers
   require is_habitable(earth) and not earth.places.has(:carried)
+  claim identical(result.works.earth, earth) and result.workers.size == worker_count
+  claim identical(result.weather.hours, hours) and result.goals_met == goals_met
 
   air = Air(earth.tiles)
   var workers = List<Worker>(), rng = random.new(1)

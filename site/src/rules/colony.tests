@@ -1,6 +1,7 @@
 import ./earth { Tile }
 import ./grid { is_underground, spot }
 import ./mounds
+import ./scribbling { scribble }
 
 test "a colony that's left alone stays stuffy and small" {
   var colony = mounds.founding()
@@ -47,20 +48,6 @@ test "a worker walks past a stale chamber to plant a fresher one" {
   for _ in 0..100 { colony.air.advance(0.1, colony.weather) }
   colony.advance(10.0)
   expect colony.gardens.crops.keys() == [spot(3, 0), spot(1, -2)]
-}
-
-// Plans or erases a short line near the nest.
-fn scribble(edit colony: Colony, edit rng: Rng) {
-  (across, level, is_upright) = (rng.below(9) - 4, rng.below(8) - 3, rng.chance(0.5))
-  cells = List.filled_by(1 + rng.below(5), i => if is_upright {
-    spot(across, level + i)
-  } else {
-    spot(across + i, level)
-  })
-
-  tile = [Tile.wall, :tunnel, :tunnel, :garden, :sky][rng.below(5)]
-  if tile == :sky { return colony.works.erase(cells) }
-  for cell in cells { colony.works.plan(cell, tile) }
 }
 
 fn has_floating_tiles(tiles: [Tile]) -> Bool {

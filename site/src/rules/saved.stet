@@ -28,7 +28,28 @@ pub type Saved {
 
 pub Saved is Json
 
+// A colony agrees with its save, and so does the colony that's restored from it. So the two have
+// the same goals, time, number of workers, walls, tunnels and gardens. The rest is only tested.
+spec fn Saved.agrees_with(self, colony: Colony) -> Bool {
+  @goals_met == colony.goals_met
+    and @hours == colony.weather.hours
+    and @workers == colony.workers.size
+    and lists_tiles_of(@tiles, colony.works.earth)
+}
+
+// If a cell is listed twice, the later entry counts.
+spec fn lists_tiles_of(entries: [(Cell, Tile)], earth: Earth) -> Bool {
+  every cell: Cell {
+    match entries.last_where(entry => entry.0 == cell) {
+      some(entry) => earth.tiles[cell] == entry.1
+      none => not earth.tiles[cell].is_made()
+    }
+  }
+}
+
 pub fn Saved.of(colony: Colony) -> Saved {
+  claim result.agrees_with(colony)
+
   earth = colony.works.earth
   var tiles = List<(Cell, Tile)>(), pellets = List<(Pellet, Cell)>()
   for cell in 0..cell_count {
@@ -55,6 +76,8 @@ pub fn Saved.of(colony: Colony) -> Saved {
 
 // Returns none if its pellets don't pay for its tiles, or it has no room for the queen or the heap.
 pub fn Saved.restore(self) -> Colony? {
+  claim if result is some(colony) { @agrees_with(colony) }
+
   crops = Map.of(@crops, ((cell, health)) => (cell, F64(health)))
   var colony = Colony(
     try @rebuild_earth(),
@@ -73,9 +96,15 @@ pub fn Saved.restore(self) -> Colony? {
 }
 
 fn Saved.rebuild_earth(self) -> Earth? {
+  claim if result is some(rebuilt) { lists_tiles_of(@tiles, rebuilt) }
+
   cells = Map.of(@pellets, entry => entry)
   var earth = Earth(), loads = List<Pellet>()
   for (cell, _) in @tiles {
+    invariant every other: Cell {
+      not earth.tiles[other].is_made() or @tiles.any(entry => entry.0 == other)
+    }
+
     earth.dig(cell)
     while earth.pick_up(cell) is some(pellet) { loads.push(pellet) }
   }
@@ -87,7 +116,16 @@ fn Saved.rebuild_earth(self) -> Earth? {
     earth.put_down(pellet, cell)
   }
 
-  for (cell, tile) in @tiles {
+  for at, (cell, tile) in @tiles {
+    invariant every other: Cell {
+      not earth.tiles[other].is_made() or @tiles.any(entry => entry.0 == other)
+    }
+
+    invariant every i in 0..at {
+      earth.tiles[@tiles[i].0] == @tiles[i].1
+        or any later in i + 1..at { @tiles[later].0 == @tiles[i].0 }
+    }
+
     if not earth.shape(cell, tile) { return none }
   }
 

@@ -1,4 +1,6 @@
-import ./earth { Ledger }
+import random
+import ./scribbling { scribble }
+import ./earth { Ledger, Place }
 import ./grid { spot }
 import ./mounds
 
@@ -50,4 +52,31 @@ test "a save is refused if it builds on the heap, plans soil, or buries a pellet
     saved.pellets.push((saved.pellets[spare].0, spot(9, -5))),
   )
   expect saved.restore() is none
+}
+
+test "a colony can be reloaded at any moment of a random game, and loses nothing" (seed: Int) {
+  var colony = mounds.founding(), rng = random.new(seed)
+  for _ in 0..12 {
+    scribble(edit colony, edit rng)
+    colony.advance(4.0 * rng.float())
+    if rng.chance(0.3) { colony.meet_goal() }
+    back =
+      json.decode<Saved>(json.encode(Saved.of(colony))).restore() else panic("it wasn't restored")
+
+    expect back.goals_met == colony.goals_met and back.weather == colony.weather
+    expect back.workers.size == colony.workers.size and back.gardens == colony.gardens
+    expect back.works.earth.tiles == colony.works.earth.tiles
+    expect back.works.plans == colony.works.plans
+    expect back.works.earth.places == colony.works.earth.places.map(place => if place == :carried {
+      Place.at(heap_cell)
+    } else {
+      place
+    })
+
+    for pocket in colony.air.pockets {
+      expect back.air.freshness[pocket.cell].is_near(colony.air.freshness[pocket.cell], 0.0051)
+    }
+
+    colony = back
+  }
 }
