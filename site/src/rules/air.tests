@@ -92,3 +92,13 @@ test "a blind room stays still all day, while the loop around it speeds up and t
 
   expect air.draft_at(spot(0, 0)) > 10
 }
+
+test "an arch of gardens in the open air isn't warmed, vented or turned, as one of tunnels is" {
+  (leg, hours) = (spot(-1, 2), each(9.0, 24.0))
+  gardens = air_at(".ggg.\n.g.g.\n.g.g.\n-----\n.o.o.\nooooo", hours, breathers: [leg])
+  expect gardens.warmth[leg] == 0.0 and gardens.draft_at(leg) == 0
+  expect gardens.percent_fresh(leg) < 15
+
+  tunnels = air_at(bare_arch, hours, breathers: [leg])
+  expect tunnels.warmth[leg].abs() > 4.0 and tunnels.percent_fresh(leg) > 75
+}

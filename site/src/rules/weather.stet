@@ -1,7 +1,7 @@
 // The time of day, and what it does to a chimney. The sun rises on the left.
 import math { pi }
 import ./earth { Tile }
-import ./grid { Cell, Side, is_underground, neighbor }
+import ./grid { Cell, Side, is_underground, level_of, neighbor }
 
 pub const seconds_per_day = 48.0
 
@@ -31,6 +31,12 @@ pub fn Weather.daylight(self) -> F64 { (2.2 * @sun_angle().sin()).clamp(-1.0, 1.
 pub data Exposure { faces: Int = 0, sees_dawn: Bool = false, sees_dusk: Bool = false }
 
 pub fn exposure_of(tiles: [Tile], cell: Cell) -> Exposure {
+  // A chimney is a tunnel above the ground, with sky or the picture's edge on some side of it.
+  claim (result.faces > 0)
+    == (tiles[cell] == :tunnel and level_of(cell) >= 1 and any side: Side {
+      neighbor(cell, side).map(next => tiles.get(next) == :sky) != false
+    })
+
   if tiles[cell] != :tunnel or is_underground(cell) { return Exposure {} }
   Exposure {
     faces: Side.all.count(side => neighbor(cell, side).map(next => tiles[next] == :sky) else true),
@@ -47,6 +53,8 @@ fn sees_horizon(tiles: [Tile], cell: Cell, side: Side) -> Bool {
 // The warmth that a tunnel would settle at. The night wind blows from the left, so even a loop of
 // two bare chimneys has a cooler side after dark.
 pub fn Weather.warmth_for(self, exposure: Exposure) -> F64 {
+  claim if exposure.faces == 0 { result == 0.0 }
+
   if exposure.faces == 0 { return 0.0 }
   (day, night) = (max(@daylight(), 0.0), max(-@daylight(), 0.0))
   sun_on_left = (2.0 * @sun_angle().cos()).clamp(-1.0, 1.0)
