@@ -266,7 +266,7 @@ fn Colony.feed(edit self, seconds: F64) {
 }
 
 fn Colony.hatch(edit self) {
-  require @workers.size < most_workers
+  proved require @workers.size < most_workers
 
   @workers.push(hatchling(queen_cell, edit @rng))
   @seconds_of_plenty = 0.0
@@ -274,7 +274,7 @@ fn Colony.hatch(edit self) {
 
 // A worker that's carrying a pellet lives to put it down, or that pellet would be lost.
 fn Colony.starve(edit self) {
-  require @workers.size > founders
+  proved require @workers.size > founders
 
   i = @workers.find_last_where(worker => worker.load is none) else return
   _ = @workers.remove(i)
