@@ -102,3 +102,21 @@ test "an arch of gardens in the open air isn't warmed, vented or turned, as one 
   tunnels = air_at(bare_arch, hours, breathers: [leg])
   expect tunnels.warmth[leg].abs() > 4.0 and tunnels.percent_fresh(leg) > 75
 }
+
+test "stale air is carried downwind, and not upwind" {
+  (breather, left, right) = (spot(-2, -1), spot(-3, -1), spot(-1, -1))
+  (hours, upwind, downwind) = each((12.0, right, left), (24.0, left, right))
+  var air = air_at(mound, hours)
+  air.set_freshness(breather, 0.0)
+  air.advance(0.1, Weather { hours })
+  expect air.percent_fresh(upwind) > 95 and air.percent_fresh(downwind) < 90
+}
+
+test "a little fresh air spreads through still air, and less seeps in from the soil" {
+  var air = Air(blueprint.build("-----\noo..o").tiles)
+  air.set_freshness(spot(-2, 0), 1.0)
+  for _ in 0..100 { air.advance(0.1, Weather { hours: 12.0 }) }
+
+  // In ten seconds, seepage closes 4% of the gap to fresh air, and mixing a third of the pair's.
+  expect [-2, -1, 2].map(across => air.percent_fresh(spot(across, 0))) == [87, 32, 18]
+}

@@ -5,4 +5,8 @@ test "the breath follows the sunny chimney, and not the shaded one that the air 
   weather = Weather { hours: each(9.0, 15.0) }
   for _ in 0..100 { air.advance(0.1, weather) }
   expect breath_of(air) > 10
+
+  // At night the coldest chimney does the work, and its air sinks.
+  for _ in 0..100 { air.advance(0.1, Weather { hours: 24.0 }) }
+  expect breath_of(air) < -10
 }

@@ -81,10 +81,15 @@ test "however the plans keep changing, no pellet is lost and nothing is left in 
   expect ledger.carried == 0 and ledger.spare == colony.works.earth.piles[heap_cell]
 }
 
-test "hatching stops at 150 workers, however much food there is" {
+// A colony with 82 thriving gardens.
+fn well_fed(worker_count: Int) -> Colony {
   drawing = "{"-".repeat(41)}\n{"g".repeat(41)}\n{"g".repeat(41)}\no"
   crops = Map.of(blueprint.read_drawing(drawing)[..82], ((cell, _)) => (cell, 1.0))
-  var colony = Colony(blueprint.build(drawing), worker_count: 149, crops: crops)
+  Colony(blueprint.build(drawing), worker_count: worker_count, crops: crops)
+}
+
+test "hatching stops at 150 workers, however much food there is" {
+  var colony = well_fed(149)
   colony.advance(4.0)
   expect colony.gardens.workers_fed() > 150
   expect colony.workers.size == 150 and colony.workers_fed() == 150
@@ -112,4 +117,30 @@ test "a worker doesn't plant a chamber that another overtook while it walked" {
   colony.set_freshness(overtaker, 1.0)
   colony.advance(15.0)
   expect colony.gardens.crops.keys() == [overtaker, first_choice]
+}
+
+test "workers hatch about a second apart, and starve six seconds apart until ten are left" {
+  var fed = well_fed(10)
+  fed.advance(4.5)
+  expect fed.workers.size == 13
+
+  var hungry = Colony(mounds.founding().works.earth, worker_count: 13)
+  hungry.advance(3.0)
+  for left in [13, 12, 11, 10, 10, 10] {
+    expect hungry.workers.size == left
+    hungry.advance(6.0)
+  }
+}
+
+test "every four workers reach one tile higher, up to the top of the picture" {
+  expect [10, 13, 14, 18, 65, 66, 150].map(count => well_fed(count).reach())
+    == [4, 4, 5, 6, 17, 18, 18]
+}
+
+test "a wall that's taken down from an overhang ends up on the heap" {
+  var colony = Colony(blueprint.build("..###\n..#..\n..#..\n-----\n..o..\n..o..\nooooo"))
+  before = colony.works.earth.piles[heap_cell]
+  colony.draw([spot(1, 3), spot(2, 3)], :sky)
+  colony.advance(30.0)
+  expect colony.works.earth.piles[heap_cell] == before + 6
 }

@@ -42,3 +42,13 @@ test "a draft spreads over the whole width of a room that it crosses" {
   lanes = [0, 1, 2].map(across => draft.flow(spot(across, -2), :down))
   expect lanes.all(flow => flow > 10) and lanes.sum() == draft.flow(spot(-2, -2), :up)
 }
+
+test "a draft doesn't falter when a tile is dug somewhere else" {
+  drawing = "-------\nooooooo\nooooooo\noo.oooo\nooooooo\nooooooo"
+  (warm_cell, degrees) = (spot(-2, -2), 30.0)
+  before = settled(drawing, warm_cell, degrees)
+  var after = before.moved_to(Maze(blueprint.build("{drawing}\no").tiles))
+  after.settle(List.filled_by(cell_count, cell => if cell == warm_cell { degrees } else { 0.0 }))
+  expect before.draft.entering(warm_cell) > 10
+  expect after.draft.entering(warm_cell) == before.draft.entering(warm_cell)
+}

@@ -38,3 +38,8 @@ test "a hole can be walled up, but never becomes fresh soil or sky" {
   expect not earth.shape(spot(0, 0), :sky)
   expect earth.shape(spot(0, 0), :wall)
 }
+
+test "a wall costs 3 pellets, and above the ground a tunnel costs 2 and a garden 3" {
+  expect [Tile.wall, :tunnel, :garden].map(tile => cost(tile, spot(0, 1))) == [3, 2, 3]
+  expect [Tile.wall, :tunnel, :garden].map(tile => cost(tile, spot(0, 0))) == [3, 0, 0]
+}

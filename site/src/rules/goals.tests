@@ -1,3 +1,4 @@
+import ./blueprint
 import ./mounds
 
 // Three turrets, with a quarry under them.
@@ -45,4 +46,12 @@ test "the game can be won from its first chamber, with the goals in order" {
 test "a height only counts if the air moves up there" {
   // The grown mound is 16 tiles high, and the top one is a wall.
   expect goals[4].tally(goals[4].progress(mounds.grown())) == "7.5 m of 9 m"
+}
+
+test "a still garden and a blind chimney count for nothing, and unfed workers still count" {
+  var colony = Colony(blueprint.build(".o.\n.o.\n---\n.o.\n.o.\n.og"), worker_count: 17)
+  colony.advance(5.0)
+  expect colony.gardens.crops.size == 1 and colony.height() == 2
+  expect goals.map(goal => goal.progress(colony)) == [0, 17, 17, 0, 0, 17]
+  expect not goals.any(goal => goal.is_met(colony))
 }

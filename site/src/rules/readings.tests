@@ -11,3 +11,10 @@ test "a junction's reading lists each stream, and they add up" {
   expect reading.title == "Junction"
   expect reading.facts[2] == "draft {from_above} + {from_left} in, {from_above + from_left} out"
 }
+
+test "a chamber reads as empty until it's planted" {
+  var colony = mounds.founding()
+  expect read_cell(colony, spot(1, -2)).title == "Empty chamber"
+  colony.advance(10.0)
+  expect read_cell(colony, spot(1, -2)).title == "Garden"
+}

@@ -12,8 +12,10 @@ import ./works { is_habitable }
 type Share = F64 where 0.0 <= it <= 1.0
 type WorkerCount = Int where founders <= it <= most_workers
 
-// Beyond this, a frame's worth of time would be lost in rounding.
-type Hours = F64 where 0.0 <= it <= 1.0e12
+// Beyond this, a frame's worth of time would be lost in rounding, so a save's clock stops here.
+const last_hour = 1.0e12
+
+type Hours = F64 where 0.0 <= it <= last_hour
 
 pub type Saved {
   tiles: List<(Cell, Tile)>,
@@ -32,7 +34,7 @@ pub Saved is Json
 // the same goals, time, number of workers, walls, tunnels and gardens. The rest is only tested.
 spec fn Saved.agrees_with(self, colony: Colony) -> Bool {
   @goals_met == colony.goals_met
-    and @hours == colony.weather.hours
+    and @hours == min(colony.weather.hours, last_hour)
     and @workers == colony.workers.size
     and lists_tiles_of(@tiles, colony.works.earth)
 }
@@ -69,7 +71,7 @@ pub fn Saved.of(colony: Colony) -> Saved {
       pocket => (pocket.cell, Share(colony.air.freshness[pocket.cell].round_to(2)))
     ),
     workers: colony.workers.size,
-    hours: colony.weather.hours,
+    hours: min(colony.weather.hours, last_hour),
     goals_met: colony.goals_met,
   }
 }

@@ -80,3 +80,22 @@ test "a colony can be reloaded at any moment of a random game, and loses nothing
     colony = back
   }
 }
+
+test "whatever is added to a save, it's refused or else can be played and saved again" (
+  junk: Saved,
+) {
+  var saved = Saved { ..junk, tiles: [], pellets: [] }
+  honest = Saved.of(mounds.founding())
+  saved.tiles = honest.tiles + each(junk.tiles, [])
+  saved.pellets = honest.pellets + junk.pellets
+  var colony = saved.restore() else return
+  colony.advance(2.0)
+  expect Saved.of(colony).restore() is not none
+}
+
+test "a save whose clock is at its limit can be played on, and saved again" {
+  saved = Saved { ..Saved.of(mounds.founding()), hours: 1.0e12 }
+  var colony = saved.restore() else panic("it wasn't restored")
+  colony.advance(2.0)
+  expect Saved.of(colony).hours == 1.0e12
+}

@@ -1,0 +1,26 @@
+import ./blueprint
+import ./grid { spot }
+import ./mounds
+
+test "work is at a standstill only when every plan is held up" {
+  var colony = mounds.founding()
+  expect standstill(colony) is none
+  colony.draw([spot(5, -5)], :tunnel)
+  expect standstill(colony) == :cut_off
+  colony.draw([spot(0, 5)], :wall)
+  expect standstill(colony) == :too_high
+  colony.draw([spot(0, 3)], :wall)
+  expect standstill(colony) is none
+}
+
+test "the pellets haven't run out while the last of them are on their way" {
+  // Three holes give twelve pellets, and three walls leave just enough for one more.
+  var colony = Colony(blueprint.build("###\n---\n.o.\n.o.\n.o."))
+  colony.draw([spot(0, 2)], :wall)
+  for _ in 0..150 {
+    colony.advance(0.1)
+    expect standstill(colony) is none
+  }
+
+  expect colony.height() == 2
+}
