@@ -71,6 +71,8 @@ pub proof fn dead_ends_get_no_draft(
     }
   }
 
+  // Its wall is all one pillar, which makes its rooms blind, and so part of that pillar too. Each
+  // of its passages then has the same pillar on both banks.
   maze = draft.maze
   pillar: Corner = if wall.size > 0 { maze.pillars[ends(wall[0].0, wall[0].1).0] } else { 0 }
   prove every i in 0..wall.size { maze.pillars[ends(wall[i].0, wall[i].1).0] == pillar } by {
@@ -148,19 +150,11 @@ proof fn no_room_is_split(
   require is_corner_of(region, corner) and is_in_room(tiles, corner)
   claim is_inside(region, corner)
 
-  prove columns < corner < cell_count and corner % columns > 0
-
+  // These are the square's four cells.
   no_other_door(tiles, region, door, door_side, corner)
   no_other_door(tiles, region, door, door_side, corner - 1)
   no_other_door(tiles, region, door, door_side, corner - columns)
   no_other_door(tiles, region, door, door_side, corner - columns - 1)
-  prove is_door(tiles, region, corner, :left) == (region.has(corner) and not region.has(corner - 1))
-  prove is_door(tiles, region, corner - 1, :up)
-    == (region.has(corner - 1) and not region.has(corner - columns - 1))
-  prove is_door(tiles, region, corner - columns - 1, :right)
-    == (region.has(corner - columns - 1) and not region.has(corner - columns))
-  prove is_door(tiles, region, corner - columns, :down)
-    == (region.has(corner - columns) and not region.has(corner))
 }
 
 proof fn no_other_door(tiles: [Tile], region: Set<Int>, door: Cell, door_side: Side, cell: Cell) {
@@ -195,10 +189,6 @@ proof fn all_goes_by_the_door(
   if end > 0 {
     all_goes_by_the_door(draft, region, door, door_side, end - 1)
     no_other_door(draft.maze.tiles, region, door, door_side, end - 1)
-    prove every side: Side {
-      door_flow(draft, region, end - 1, side)
-        == if end - 1 == door and side == door_side { draft.flow(door, door_side) } else { 0 }
-    }
   }
 }
 

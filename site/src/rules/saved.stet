@@ -103,10 +103,6 @@ fn Saved.rebuild_earth(self) -> Earth? {
   cells = Map.of(@pellets, entry => entry)
   var earth = Earth(), loads = List<Pellet>()
   for (cell, _) in @tiles {
-    invariant every other: Cell {
-      not earth.tiles[other].is_made() or @tiles.any(entry => entry.0 == other)
-    }
-
     earth.dig(cell)
     while earth.pick_up(cell) is some(pellet) { loads.push(pellet) }
   }
