@@ -137,10 +137,14 @@ test "every four workers reach one tile higher, up to the top of the picture" {
     == [4, 4, 5, 6, 17, 18, 18]
 }
 
-test "a wall that's taken down from an overhang ends up on the heap" {
+test "a wall that's taken down from an overhang falls at once, and ends up on the heap" {
   var colony = Colony(blueprint.build("..###\n..#..\n..#..\n-----\n..o..\n..o..\nooooo"))
   before = colony.works.earth.piles[heap_cell]
   colony.draw([spot(1, 3), spot(2, 3)], :sky)
-  colony.advance(30.0)
+  for _ in 0..300 {
+    colony.advance(0.1)
+    expect colony.works.earth.loose(spot(2, 3)) == 0
+  }
+
   expect colony.works.earth.piles[heap_cell] == before + 6
 }
