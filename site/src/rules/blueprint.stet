@@ -38,6 +38,7 @@ pub fn build(drawing: Str) -> Earth {
   }
 
   for (cell, tile) in tiles {
+    if cell == heap_cell { panic("the drawing builds on the heap") }
     while not earth.shape(cell, tile) {
       pellet = earth.pick_up(heap_cell) else panic("the drawing builds more than it digs")
       earth.put_down(pellet, cell)
