@@ -19,25 +19,46 @@ A first visit opens on a grown mound, which you can draw on freely. Press **Star
 
 ## The rules
 
-These are proved, for every mound. The claims are in site/src/rules.
+### What counts as a dead end
 
-| Rule | What's proved | File |
-|-|-|-|
-| Air entering a junction equals the air leaving it | It does so exactly, in every cell. What leaves one cell enters the next, and none passes through a wall. | draft.stet |
-| Dead ends get no draft | If a part of the mound has only one way in, no air moves through that way, whatever the part's size or shape. | dead_ends.stet |
-| Workers plant the freshest empty chamber first | Planting is refused while a fresher chamber stands empty, and one empty chamber is always accepted. That workers go and plant it is only tested. | gardens.stet |
-| Every pellet in the mound was dug from below | Each pellet is in one place, and is out of the ground exactly when there's a hole where it came from. Every tile has all of its pellets, and dug = built in + carried + spare. That each carried pellet has a worker under it is only tested. | earth.stet |
+A dead end is a part of the mound that has **one way in, one tile wide, and no loop in it.** Behind that door it may be of any length and width, and may branch or open into rooms. No air moves anywhere in it. These two aren't dead ends:
 
-The proofs say nothing about a call that panics.
+- **A blind shaft whose mouth is two or more tiles wide.** That's a bay in the tunnel's side. A passing draft dips in at one side of the mouth and out at the other, and fades with depth. Under the suggested first loop, at 15:00 on day 2, a shaft that's two wide reads 13, 3, 1 and none, row by row. Give it a mouth of one tile, and every row reads none.
+- **A loop that's joined to the nest by one passage.** It can turn by itself, though that passage gets no draft.
 
-Everything else is only tested: the draft's strength and direction, how air freshens and goes stale, the workers' jobs, that nothing is left floating, saving, that the goals can be met, and what the page shows.
+### Proved
+
+These hold for every mound, after every step and every stroke. The claims are in site/src/rules.
+
+| Rule | What's proved | Where the proof stops | Files |
+|-|-|-|-|
+| Air entering a junction equals the air leaving it | It does so exactly, in every cell. What leaves one cell enters the next, and none passes through a wall of the mound as it now stands. Any part of the mound lets out as much as it lets in. | Still air would pass. That a loop turns at all is only tested. | draft, dead_ends, colony |
+| Dead ends get no draft | No air moves in any cell of a dead end. Nor does any go through a part's only way in, if that's one tile wide, whatever is behind it. | The proof takes "no loop" to mean that the part's walls are all in one piece. How a draft fades in a wider mouth is only tested. | dead_ends, maze |
+| Workers plant the freshest empty chamber first | A worker that arrives to plant does so exactly if its chamber is the freshest empty one at that moment, or the one chosen from a tie. No step plants a chamber while a fresher one stands empty. | That workers set out to plant is only tested. The grown mound and a restored save start with crops in place. | gardens, colony |
+| Every pellet in the mound was dug from below | Each pellet is in one place, and is out of the ground exactly when there's a hole where it came from. Every tile has all of its pellets, and dug = built in + carried + spare. A carried pellet has exactly one worker under it, and no worker holds any other. | What each tile costs, and that pellets get where they're going, are only tested. | earth, colony |
+| There are 10 to 150 workers | Hatching and starving never take a colony past those limits. | How many a garden feeds, and how fast they hatch and starve, are only tested. | colony |
+| Workers build what was planned | A tile only changes to what was planned there. Nothing new is built above the workers' reach, and nothing at all on the queen's cell or the heap. | That a plan gets finished is only tested. | works, colony |
+| Only a tunnel is a chimney | A cell counts as a chimney exactly if it's a tunnel above the ground, with sky or the picture's edge beside it. | What a chimney does to its air is only tested. | weather |
+| A reload keeps the colony | If a save is restored, it has the goals, time, number of workers, walls, tunnels and garden chambers that were saved. | It's only tested that the game's own saves are accepted, that they keep plans, crops, pellets and freshness, and that they get to the browser's storage and back. | saved |
+
+The proofs say nothing about a call that panics or never ends. The prover lists no assumptions. It once assumed that the helper `is_open_from` returns, and that's now proved.
+
+### Checked as the game runs
+
+- When a colony is made, it's checked to have 10 to 150 workers, room for the queen and the heap, and no pellet in the air. The proofs take over from there.
+- A save is refused if its numbers are out of range, its pellets don't pay for its tiles, or it has no room for the queen or the heap. The page then opens as on a first visit. A save that's edited by hand can still award itself goals, workers and crops, or leave a tile floating.
+
+### Only tested
+
+Besides the third column above: the draft's strength and direction, how air freshens and goes stale, the workers' routes, that nothing is left floating, why work is held up, that the goals can be met, two tabs sharing a colony, and what the page shows. A plain flood fill over random tunnels also checks where air can move, and random games are saved and restored after each stroke.
 
 ## Where the brief was silent
 
 - Tunnels never open to the sky. As in a real mound, fresh air seeps through a chimney's skin. A little also spreads through still air, which isn't a draft.
-- A loop needs a pillar inside it, and one side that's warmer than the other. Tunnels side by side are just a room, and a loop with no way to a chimney stays still. A loop that's joined to the nest by one passage can turn by itself, but that passage gets no draft.
+- A loop needs a pillar inside it, and one side that's warmer than the other. Tunnels side by side are just a room, and a loop with no way to a chimney stays still.
 - A tile of soil yields 4 pellets. A wall uses 3, and above the ground a tunnel uses 2 and a garden 3. Spare pellets wait on a heap. Neither the heap nor the queen's cell can be built on.
 - A garden feeds up to 4 workers, and every 4 workers reach one tile higher. Unfed workers die off slowly. There are never fewer than 10, or more than 150.
+- After a reload, pellets that were being carried are on the heap, and the draft and its chart start afresh.
 - If the colony is open in two tabs, one pauses and follows the other.
 
 ## The code
