@@ -93,3 +93,28 @@ test "a tab that's visiting the grown mound comes home to what another tab has d
   wait(500ms)
   expect names_at(first, [(4, -4)]) == ["Planned tunnel"]
 }
+
+test "a colony that's left paused comes back as it was left" {
+  tab = new_colony()
+  tab.click("Triple speed")
+  wait(2s)
+  tab.click("Pause")
+  wait(10s)
+  expect time_shown(tab) == "Day 1, 10:00"
+  tab.reload()
+  expect time_shown(tab) == "Day 1, 10:00"
+}
+
+test "the tab that the player sets going is the one that runs" {
+  first = new_colony()
+  second = open_tab("/")
+  second.resize(900, 600)
+  second.set_frame_rate(4)
+  wait(500ms)
+  draw(second, [(4, -4)])
+  wait(2s)
+  first.click("Pause")
+  wait(4s)
+  expect first.attribute("Pause", "aria-pressed") == "false"
+  expect second.attribute("Pause", "aria-pressed") == "true"
+}
