@@ -1,4 +1,4 @@
-import test_tabs { becomes_true, css, open_tab, wait }
+import test_tabs { BrowserTab, becomes_true, css, open_tab, wait }
 import ./playing { draw, figures, ledger, names_at, new_colony, time_shown }
 
 with test_tabs
@@ -117,4 +117,26 @@ test "the tab that the player sets going is the one that runs" {
   wait(4s)
   expect first.attribute("Pause", "aria-pressed") == "false"
   expect second.attribute("Pause", "aria-pressed") == "true"
+}
+
+// This leaves out the carried and spare pellets, since a reload puts the one with the other.
+fn progress_shown(tab: BrowserTab) -> List<Text> {
+  tab.texts(css(".clock span, .guide h3, .figures dd")) + tab.texts(css(".ledger span"))[..2]
+}
+
+test "whenever and however the player leaves, the colony comes back as it was last shown" {
+  set_time_limit(120s)
+  tab = new_colony()
+  tab.click("Draw it for me")
+  way = each("reload", "pause", "hide")
+  for stay in [1s, 2500ms, 4s] {
+    tab.click("Triple speed")
+    wait(stay)
+    if way == "pause" { tab.click("Pause") }
+    if way == "hide" { tab.hide() }
+    shown = progress_shown(tab)
+    tab.reload()
+    expect progress_shown(tab) == shown
+    tab.show()
+  }
 }
