@@ -37,7 +37,19 @@ pub live suggestion: List<(Cell, Tile)> = if @is_visiting or @colony.goals_met >
   first_loop.filter(((cell, tile)) => @colony.works.target(cell) != tile)
 }
 
-pub fn toggle_pause() { @is_paused = not @is_paused }
+pub fn toggle_pause() {
+  if @is_paused { return resume() }
+  @is_paused = true
+  save()
+}
+
+// This tab will save once any time has passed, and so take the colony over from another that's
+// running it. A save made sooner might be the same as that tab's own, and go unheard.
+fn resume() {
+  @is_paused = false
+  @unsaved_seconds = seconds_between_saves
+}
+
 pub fn toggle_fast() { @is_fast = not @is_fast }
 
 pub fn advance(seconds: F64) {
@@ -50,7 +62,7 @@ pub fn advance(seconds: F64) {
 
   check_goal()
   @unsaved_seconds += seconds
-  if @unsaved_seconds >= seconds_between_saves { save() }
+  if @unsaved_seconds > seconds_between_saves { save() }
 }
 
 fn check_goal() {
@@ -98,8 +110,8 @@ pub fn start_over() { show(mounds.founding()) }
 fn show(take next: Colony) {
   @colony = next
   @wisps = Wisps()
-  @is_paused = false
   save()
+  resume()
 }
 
 fn saved_colony() -> Colony? { @store.value?.restore() }
@@ -108,6 +120,14 @@ fn save() {
   if @is_visiting { return }
   @store.set(Saved.of(@colony))
   @unsaved_seconds = 0.0
+}
+
+// A hidden tab may be closed without warning. One that's following another has nothing to add.
+task save_on_leaving {
+  loop {
+    await Window.wait_for(["visibilitychange", "pagehide"])
+    if @unsaved_seconds > 0.0 { save() }
+  }
 }
 
 // Only one tab runs the colony at a time, or each would keep saving over the other's work.
@@ -123,5 +143,6 @@ fn follow_other_tab() {
   }
 
   @colony = theirs
+  @unsaved_seconds = 0.0
   @is_paused = true
 }

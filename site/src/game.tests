@@ -3,6 +3,14 @@ import ./playing { draw, figures, ledger, names_at, new_colony, time_shown }
 
 with test_tabs
 
+fn open_second_tab() -> BrowserTab {
+  tab = open_tab("/")
+  tab.resize(900, 600)
+  tab.set_frame_rate(4)
+  wait(500ms)
+  tab
+}
+
 test "a reload keeps the tunnels, the time, and a plan that has only just been drawn" {
   tab = new_colony()
   draw(tab, [(-3, -2), (-4, -2)])
@@ -18,6 +26,9 @@ test "the workers' progress is saved without the player doing anything" {
   tab = new_colony()
   draw(tab, [(-3, -2)])
   wait(10s)
+
+  // A reload would save by itself, but a browser that crashes gives no such warning.
+  expect ledger(open_tab("/"))[0] == 32
   tab.reload()
   expect ledger(tab)[0] == 32
 }
@@ -40,11 +51,9 @@ test "a save that can't be read is treated as a first visit" {
 }
 
 test "of two tabs, one pauses and follows the other, so that neither loses the other's work" {
+  set_time_limit(120s)
   first = new_colony()
-  second = open_tab("/")
-  second.resize(900, 600)
-  second.set_frame_rate(4)
-  wait(500ms)
+  second = open_second_tab()
   draw(second, [(4, -4)])
   wait(500ms)
   expect first.attribute("Pause", "aria-pressed") == "true"
@@ -81,12 +90,10 @@ test "a goal stays met after a reload, though its draft has gone" {
 }
 
 test "a tab that's visiting the grown mound comes home to what another tab has drawn" {
+  set_time_limit(120s)
   first = new_colony()
   first.click("Grown mound")
-  second = open_tab("/")
-  second.resize(900, 600)
-  second.set_frame_rate(4)
-  wait(500ms)
+  second = open_second_tab()
   draw(second, [(4, -4)])
   wait(500ms)
   first.click("Back to your colony")
@@ -106,14 +113,14 @@ test "a colony that's left paused comes back as it was left" {
 }
 
 test "the tab that the player sets going is the one that runs" {
+  set_time_limit(120s)
+  button = each("Pause", "Back to your colony")
   first = new_colony()
-  second = open_tab("/")
-  second.resize(900, 600)
-  second.set_frame_rate(4)
-  wait(500ms)
+  if button != "Pause" { first.click("Grown mound") }
+  second = open_second_tab()
   draw(second, [(4, -4)])
   wait(2s)
-  first.click("Pause")
+  first.click(button)
   wait(4s)
   expect first.attribute("Pause", "aria-pressed") == "false"
   expect second.attribute("Pause", "aria-pressed") == "true"
@@ -139,4 +146,18 @@ test "whenever and however the player leaves, the colony comes back as it was la
     expect progress_shown(tab) == shown
     tab.show()
   }
+}
+
+test "closing a tab that only follows doesn't disturb the one that runs" {
+  set_time_limit(120s)
+  first = new_colony()
+  second = open_second_tab()
+  draw(second, [(4, -4)])
+  wait(1s)
+  saved = second.stored(:local, "colony")
+  first.hide()
+  first.close()
+  wait(500ms)
+  expect second.stored(:local, "colony") == saved
+  expect second.attribute("Pause", "aria-pressed") == "false"
 }
