@@ -24,3 +24,15 @@ test "the pellets haven't run out while the last of them are on their way" {
 
   expect colony.height() == 2
 }
+
+test "no part of the suggested loop is said to be cut off" {
+  var colony = mounds.founding()
+  colony.plan_drawing(mounds.first_loop)
+  for cell, _ in colony.works.plans { expect holdup_at(colony, cell) is none }
+}
+
+test "the player isn't told to erase what's already crossed" {
+  var colony = mounds.founding()
+  colony.draw([spot(0, 1), spot(0, 2)], :sky)
+  expect holdup_at(colony, spot(0, 1)) is none
+}
