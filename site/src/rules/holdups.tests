@@ -1,4 +1,6 @@
+import random
 import ./blueprint
+import ./earth { Tile }
 import ./grid { spot }
 import ./mounds
 
@@ -35,4 +37,35 @@ test "the player isn't told to erase what's already crossed" {
   var colony = mounds.founding()
   colony.draw([spot(0, 1), spot(0, 2)], :sky)
   expect holdup_at(colony, spot(0, 1)) is none
+}
+
+// A quarry with pellets for any of the plans below, under a tree of walls. Having no arch, it
+// leaves the workers no choice about which tiles can come down.
+const orchard = """
+  ..............#.#..........
+  ............#####..........
+  ..............#............
+  ............####...........
+  ..............#............
+  ---------------------------
+  .............o.............
+  .............o.............
+  ooooooooooooooooooooooooooo
+  ooooooooooooooooooooooooooo
+  """
+
+test "a plan is said to be held up exactly if the workers would never finish it" {
+  set_time_limit(120s)
+  var colony = Colony(blueprint.build(orchard)), rng = random.new(each(0..8))
+  tile = each(Tile.tunnel, Tile.sky)
+  colony.draw(List.filled_by(60, _ => spot(rng.below(7) - 2, rng.below(14) - 7)), tile)
+  held_up = colony.works.plans.keys().filter(cell => holdup_at(colony, cell) is not none)
+
+  while not colony.works.plans.is_empty() and standstill(colony) is none {
+    colony.advance(1.0)
+    expect colony.weather.day() <= 5
+  }
+
+  colony.advance(10.0)
+  expect colony.works.plans.keys().sorted() == held_up.sorted()
 }
