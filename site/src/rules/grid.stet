@@ -54,6 +54,21 @@ pub fn neighbor(cell: Cell, side: Side) -> Cell? {
 
 pub fn neighbors(cell: Cell) -> List<Cell> { Side.all.filter_map(side => neighbor(cell, side)) }
 
+// All the cells that can be reached from `start`, which is one of them.
+pub fn flood(start: Cell, can_step: fn(Cell, Side, Cell) -> Bool) -> Set<Cell> {
+  var found = Set.of([start]), pending: List<Cell> = [start]
+  while pending.pop() is some(from) {
+    for side in Side.all {
+      to = neighbor(from, side) else continue
+      if found.has(to) or not can_step(from, side, to) { continue }
+      found.add(to)
+      pending.push(to)
+    }
+  }
+
+  found
+}
+
 test "a neighbor is one step away, and never round the edge" (cell: Cell, side: Side) {
   expect neighbor(cell, side) == cell_at(column_of(cell) + side.dx, row_of(cell) + side.dy)
 }

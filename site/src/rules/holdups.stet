@@ -1,6 +1,7 @@
 // Why a plan isn't being worked on.
 import ./colony { Colony }
-import ./grid { Cell, cell_count, level_of }
+import ./grid { Cell, cell_count, flood, level_of, neighbors, sky_rows }
+import ./works { Works }
 
 pub table Holdup | advice: Str {
   no_pellets     | "Out of pellets. Dig more tunnels or gardens below the ground."
@@ -9,10 +10,35 @@ pub table Holdup | advice: Str {
   load_bearing   | "The crossed tile holds up more of the mound. Erase what's on it first."
 }
 
+// What the player has to do about a plan. There's nothing, if it's only waiting for other plans.
 pub fn holdup_at(colony: Colony, cell: Cell) -> Holdup? {
-  site_holdup(colony, cell, has_pellets(colony))
+  (works, is_supplied) = (colony.works, has_pellets(colony))
+  match try site_holdup(colony, cell, is_supplied) {
+    :cut_off if plans_lead_to(works, cell, colony.reach()) => shortage(works, cell, is_supplied)
+    :cut_off if plans_lead_to(works, cell, sky_rows) => :too_high
+    :load_bearing if not holds_up_a_kept_tile(works, cell) => none
+    reason => reason
+  }
 }
 
+// Whether workers who can build up to level `reach` could get to a cell by following the plans.
+fn plans_lead_to(works: Works, cell: Cell, reach: Int) -> Bool {
+  way = flood(cell, (_, _, next) => {
+    works.plans.get(next)?.is_made() == true and level_of(next) <= reach
+  })
+
+  way.any(site => works.is_workable(site, reach))
+}
+
+fn holds_up_a_kept_tile(works: Works, cell: Cell) -> Bool {
+  tiles = works.earth.tiles
+  neighbors(cell).filter(start => tiles[start].is_made()).any(start => {
+    piece = flood(start, (_, _, next) => next != cell and tiles[next].is_made())
+    piece.all(part => level_of(part) > 1) and piece.any(part => works.target(part) != :sky)
+  })
+}
+
+// Why a plan can't be worked on at this moment.
 fn site_holdup(colony: Colony, cell: Cell, is_supplied: Bool) -> Holdup? {
   (works, reach) = (colony.works, colony.reach())
   if not works.is_workable(cell, reach) {
@@ -20,6 +46,10 @@ fn site_holdup(colony: Colony, cell: Cell, is_supplied: Bool) -> Holdup? {
   }
 
   if works.target(cell) == :sky and works.holds_something_up(cell) { return :load_bearing }
+  shortage(works, cell, is_supplied)
+}
+
+fn shortage(works: Works, cell: Cell, is_supplied: Bool) -> Holdup? {
   if works.shortfall(cell) > 0 and not is_supplied { :no_pellets } else { none }
 }
 

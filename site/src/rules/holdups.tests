@@ -39,6 +39,17 @@ test "the player isn't told to erase what's already crossed" {
   expect holdup_at(colony, spot(0, 1)) is none
 }
 
+test "a plan that waits its turn shares the holdup of those before it" {
+  var colony = mounds.founding()
+  colony.plan_drawing("..###\n..#.#\n..#..\n.....\n.....\n-----")
+  expect holdup_at(colony, spot(2, 4)) == :too_high
+
+  // Three holes pay for exactly four walls.
+  var poor = Colony(blueprint.build(".#.\n###\n---\n.o.\n.o.\n.o."))
+  poor.draw([spot(0, 3), spot(0, 4)], :wall)
+  expect holdup_at(poor, spot(0, 4)) == :no_pellets
+}
+
 // A quarry with pellets for any of the plans below, under a tree of walls. Having no arch, it
 // leaves the workers no choice about which tiles can come down.
 const orchard = """
