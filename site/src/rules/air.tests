@@ -93,6 +93,36 @@ test "a blind room stays still all day, while the loop around it speeds up and t
   expect air.draft_at(spot(0, 0)) > 10
 }
 
+// The wide ring in the middle is sealed in the soil.
+const ring_in_a_loop = """
+  ooo..........
+  o#o#.........
+  o#o#.........
+  o#o#.........
+  -------------
+  o.ooooooooooo
+  o...........o
+  o.ooooooooo.o
+  o.ooooooooo.o
+  o.oooo.oooo.o
+  o.ooooooooo.o
+  o.ooooooooo.o
+  o.ooooooooo.o
+  o...........o
+  ooooooooooooo
+  """
+
+test "a loop with no way to a chimney stays still all day, inside one that turns" {
+  var air = Air(blueprint.build(ring_in_a_loop).tiles), weather = Weather { hours: 12.0 }
+  for _ in 0..480 {
+    weather = weather.after(0.1)
+    air.advance(0.1, weather)
+    expect air.draft_at(spot(0, -3)) == 0
+  }
+
+  expect air.draft_at(spot(0, 0)) > 10
+}
+
 test "an arch of gardens in the open air isn't warmed, vented or turned, as one of tunnels is" {
   (leg, hours) = (spot(-1, 2), each(9.0, 24.0))
   gardens = air_at(".ggg.\n.g.g.\n.g.g.\n-----\n.o.o.\nooooo", hours, breathers: [leg])
