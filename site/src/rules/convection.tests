@@ -1,4 +1,6 @@
+import random
 import ./blueprint
+import ./earth { Tile }
 import ./grid { spot }
 
 // The draft when one cell is `degrees` warmer than the rest.
@@ -51,4 +53,52 @@ test "a draft doesn't falter when a tile is dug somewhere else" {
   after.settle(List.filled_by(cell_count, cell => if cell == warm_cell { degrees } else { 0.0 }))
   expect before.draft.entering(warm_cell) > 10
   expect after.draft.entering(warm_cell) == before.draft.entering(warm_cell)
+}
+
+// The passage from the top of this loop is the only way into the space inside it.
+const moat = """
+  -----------
+  ooooooooooo
+  o....o....o
+  o.........o
+  o.........o
+  o.........o
+  o.........o
+  o.........o
+  o.........o
+  o.........o
+  ooooooooooo
+  """
+
+test "a loop doesn't stir any tunnels inside it that its air can't pass through" (seed: Int) {
+  var rng = random.new(seed), inside = List<Cell>()
+  var tiles = List.filled(cell_count, Tile.wall), moated_tiles = blueprint.build(moat).tiles
+  for across in -3..=3 {
+    for level in -7..=-2 {
+      if rng.chance(0.85) { inside.push(spot(across, level)) }
+    }
+  }
+
+  for cell in inside {
+    tiles[cell] = :tunnel
+    moated_tiles[cell] = :tunnel
+  }
+
+  var alone = Convection(Maze(tiles)), moated = Convection(Maze(moated_tiles))
+  for step in 0..6 {
+    // The outer loop is blocked partway through.
+    if step == 4 {
+      moated_tiles[spot(5, -4)] = :wall
+      moated = moated.moved_to(Maze(moated_tiles))
+    }
+
+    warmth = List.filled_by(cell_count, _ => 20.0 * rng.float() - 10.0)
+    alone.settle(warmth)
+    moated.settle(warmth)
+    for cell in inside {
+      for side in Side.all {
+        expect moated.draft.flow(cell, side) == alone.draft.flow(cell, side)
+      }
+    }
+  }
 }
