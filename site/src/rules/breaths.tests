@@ -1,4 +1,5 @@
 import ./blueprint
+import ./grid { spot }
 
 test "the breath follows the sunny chimney, and not the shaded one that the air sinks in" {
   var air = Air(blueprint.build("ooo\no.o\no.o\n---\no.o\nooo").tiles)
@@ -9,4 +10,11 @@ test "the breath follows the sunny chimney, and not the shaded one that the air 
   // At night the coldest chimney does the work, and its air sinks.
   for _ in 0..100 { air.advance(0.1, Weather { hours: 24.0 }) }
   expect breath_of(air) < -10
+}
+
+test "a chimney that's only one tile high still counts as drawing" {
+  var air = Air(blueprint.build("ooo\n---\no.o\nooo").tiles)
+  for _ in 0..100 { air.advance(0.1, Weather { hours: 9.0 }) }
+  expect air.draft_at(spot(-1, 1)) > 0
+  expect breath_of(air) == air.draft_at(spot(-1, 1))
 }
