@@ -1,5 +1,6 @@
 // A record of the last day's draft, for the chart.
 import ./air { Air }
+import ./grid { Cell }
 import ./weather { Weather }
 
 pub const samples_per_day = 48
@@ -18,11 +19,19 @@ fn breath_of(air: Air) -> Int {
     pocket.exposure.faces > 0 and air.draft_at(pocket.cell) == result.abs()
   }
 
-  chimneys =
-    air.pockets.filter_map(pocket => if pocket.exposure.faces > 0 { pocket.cell } else { none })
-  busiest =
-    chimneys.max_by(cell => (F64(air.flow(cell, :up)) * air.warmth[cell]).abs()) else return 0
-  air.flow(busiest, :up)
+  drawing =
+    air.pockets.filter(pocket => pocket.exposure.faces > 0 and air.draft_at(pocket.cell) != 0)
+  busiest = drawing.max_by(pocket => (F64(rise(air, pocket.cell)) * air.warmth[pocket.cell]).abs())
+    else return 0
+  draft = air.draft_at(busiest.cell)
+  if is_sinking(air, busiest.cell) { -draft } else { draft }
+}
+
+fn rise(air: Air, cell: Cell) -> Int { air.flow(cell, :up) - air.flow(cell, :down) }
+
+// Air that goes straight across a chimney is on its way down if it's chilled there.
+fn is_sinking(air: Air, cell: Cell) -> Bool {
+  if rise(air, cell) == 0 { air.warmth[cell] < 0.0 } else { rise(air, cell) < 0 }
 }
 
 pub fn Breaths.record(edit self, air: Air, weather: Weather) {

@@ -18,3 +18,11 @@ test "a chimney that's only one tile high still counts as drawing" {
   expect air.draft_at(spot(-1, 1)) > 0
   expect breath_of(air) == air.draft_at(spot(-1, 1))
 }
+
+test "a chimney that lies flat draws upward by day and downward by night" {
+  var air = Air(blueprint.build("..#.##...\n.#oooo#..\n---------\n..o..o...\nooooooooo").tiles)
+  for _ in 0..100 { air.advance(0.1, Weather { hours: 12.0 }) }
+  expect breath_of(air) > 0
+  for _ in 0..100 { air.advance(0.1, Weather { hours: 24.0 }) }
+  expect breath_of(air) < 0
+}
