@@ -2,7 +2,7 @@
 // matches the lift.
 //
 // Loops that can pass air to each other make up a network. Each swirl is worked out against the
-// pillar that surrounds its network, so that one network never stirs another that's inside it.
+// pillar that surrounds its network, so that one network never stirs another.
 import ./draft { Draft }
 import ./grid { Cell, Side, cell_count, flood, neighbor }
 import ./maze { Corner, Maze, corner_count }

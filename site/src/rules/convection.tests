@@ -70,7 +70,9 @@ const moat = """
   ooooooooooo
   """
 
-test "a loop doesn't stir any tunnels inside it that its air can't pass through" (seed: Int) {
+test "a loop and the tunnels inside it don't stir each other, if no air passes between" (
+  seed: Int,
+) {
   var rng = random.new(seed), inside = List<Cell>()
   var tiles = List.filled(cell_count, Tile.wall), moated_tiles = blueprint.build(moat).tiles
   for across in -3..=3 {
@@ -85,6 +87,7 @@ test "a loop doesn't stir any tunnels inside it that its air can't pass through"
   }
 
   var alone = Convection(Maze(tiles)), moated = Convection(Maze(moated_tiles))
+  var empty_moat = Convection(Maze(blueprint.build(moat).tiles))
   for step in 0..6 {
     // The outer loop is blocked partway through.
     if step == 4 {
@@ -95,6 +98,9 @@ test "a loop doesn't stir any tunnels inside it that its air can't pass through"
     warmth = List.filled_by(cell_count, _ => 20.0 * rng.float() - 10.0)
     alone.settle(warmth)
     moated.settle(warmth)
+    empty_moat.settle(warmth)
+    expect moated.draft.entering(spot(-5, -4))
+      == if step < 4 { empty_moat.draft.entering(spot(-5, -4)) } else { 0 }
     for cell in inside {
       for side in Side.all {
         expect moated.draft.flow(cell, side) == alone.draft.flow(cell, side)
