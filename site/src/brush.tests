@@ -69,3 +69,21 @@ test "the page explains a stroke that it can't follow" {
   draw(tab, [(2, -2)])
   expect tab.is_visible("A hole can't be erased, but Wall will fill it in.")
 }
+
+test "a plan that's drawn beyond the picture's edge comes into view" {
+  tab = new_colony()
+  for _ in 0..6 { tab.press_in(picture(), "down") }
+  tab.press("enter")
+  point_at(tab, 0, 0)
+  wait(1s)
+
+  // This looks for the plan down the queen's column, which is just right of the middle.
+  box = tab.bounding_box(picture())
+  var captions = List<Text>()
+  for step in 15..30 {
+    tab.point_at(picture(), box.width / 2.0 + 28.0, box.height * F64(step) / 30.0)
+    captions += tab.texts(css(".caption b"))
+  }
+
+  expect captions.has("Queen's cell") and captions.has("Planned tunnel")
+}
