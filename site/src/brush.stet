@@ -21,6 +21,10 @@ pub var line: Stroke? = none
 // The finger or mouse that's drawing the line. Others are ignored until it lets go.
 var pointer_id = 0
 
+// The camera only follows the keyboard's cursor, since it would slide away under a pointer's.
+var is_using_keys = false
+pub live keyboard_cursor: Cell? = if @is_using_keys { @cursor } else { none }
+
 pub fn choose(choice: Tool) { @tool = choice }
 
 pub fn press(event: PointerEvent, camera: Camera) {
@@ -28,6 +32,7 @@ pub fn press(event: PointerEvent, camera: Camera) {
   @cursor = camera.cell_under(point(event.x, event.y))
   @line = @cursor.map(cell => Stroke(cell))
   @pointer_id = event.id
+  @is_using_keys = false
 }
 
 pub fn drag(event: PointerEvent, camera: Camera) {
@@ -39,6 +44,7 @@ pub fn drag(event: PointerEvent, camera: Camera) {
   }
 
   @cursor = if @line is some(drawn) { drawn.tip() } else { camera.cell_under(pixel) }
+  @is_using_keys = false
 }
 
 pub fn release(event: PointerEvent) {
@@ -77,5 +83,6 @@ pub fn press_key(event: KeyEvent) {
     return
   }
 
+  @is_using_keys = true
   event.prevent_default()
 }

@@ -1,5 +1,5 @@
 import test_tabs { css, wait }
-import ./playing { draw, names_at, new_colony, picture, pixel_of, point_at }
+import ./playing { color_of, draw, names_at, new_colony, picture, pixel_of, point_at }
 
 with test_tabs
 
@@ -86,4 +86,17 @@ test "a plan that's drawn beyond the picture's edge comes into view" {
   }
 
   expect captions.has("Queen's cell") and captions.has("Planned tunnel")
+}
+
+test "the camera pulls back to follow the keyboard's cursor, but not the pointer's" {
+  tab = new_colony()
+  point_at(tab, 0, -5)
+  wait(1s)
+  expect names_at(tab, [(0, -2)]) == ["Queen's cell"]
+
+  // The ground rises in the picture as more of it comes into view.
+  expect color_of(tab, -5, 2).b > 100
+  for _ in 0..7 { tab.press_in(picture(), "down") }
+  wait(1s)
+  expect color_of(tab, -5, 2).b < 70
 }

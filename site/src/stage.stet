@@ -30,7 +30,7 @@ fn animate(canvas: HTMLCanvasElement) {
 fn move_camera(size: Point, seconds: F64) {
   // The ground mustn't slide under a line that's being drawn.
   if brush.line is not none and size == @viewpoint.size { return }
-  @viewpoint = @viewpoint.toward(framing(game.colony, size), seconds)
+  @viewpoint = @viewpoint.toward(framing(game.colony, brush.keyboard_cursor, size), seconds)
 }
 
 fn paint_marks(pen: Pen) {

@@ -7,23 +7,36 @@ import ./shapes { Point, center_of, point, surface }
 // This much room is left round the mound, to draw in.
 const margin = 3.0
 
+// Anything else only has to be seen.
+const mark_margin = 1.5
+
 // `size` is the canvas's size and `scale` is a cell's, both in CSS pixels.
 pub data Camera { center: Point = Point {}, scale: F64 = 1.0, size: Point = Point {} }
 
-pub fn framing(colony: Colony, size: Point) -> Camera {
-  var left = center_of(heap_cell).x - 1.5
-  var right = left + 15.0, bottom = surface + 6.0
+type Frame { left: F64, right: F64, top: F64, bottom: F64 }
+
+fn Frame.take_in(edit self, cell: Cell, room: F64) {
+  at = center_of(cell)
+  @left = min(@left, at.x - room)
+  @right = max(@right, at.x + room)
+  @top = min(@top, at.y - room)
+  @bottom = max(@bottom, min(at.y + room, F64(rows) + 1.0))
+}
+
+// Frames the mound, its heap and its plans, and a cursor if there's one to follow.
+pub fn framing(colony: Colony, cursor: Cell?, size: Point) -> Camera {
+  left = center_of(heap_cell).x - mark_margin
+  top = surface - F64(max(colony.reach(), colony.height())) - margin
+  var frame = Frame { left, right: left + 15.0, top, bottom: surface + 6.0 }
   for cell, tile in colony.works.earth.tiles {
-    if not tile.is_made() { continue }
-    at = center_of(cell)
-    left = min(left, at.x - margin)
-    right = max(right, at.x + margin)
-    bottom = max(bottom, min(at.y + margin, F64(rows) + 1.0))
+    if tile.is_made() { frame.take_in(cell, margin) }
   }
 
-  top = surface - F64(max(colony.reach(), colony.height())) - margin
-  scale = min(size.x / (right - left), size.y / (bottom - top))
-  Camera { center: point(left + right, top + bottom) / 2.0, scale, size }
+  for cell, _ in colony.works.plans { frame.take_in(cell, mark_margin) }
+  if cursor is some(cell) { frame.take_in(cell, mark_margin) }
+
+  scale = min(size.x / (frame.right - frame.left), size.y / (frame.bottom - frame.top))
+  Camera { center: point(frame.left + frame.right, frame.top + frame.bottom) / 2.0, scale, size }
 }
 
 // Glides toward another framing, or jumps to it if the canvas has changed size. The glide is short,

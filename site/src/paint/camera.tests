@@ -10,14 +10,16 @@ fn shows(camera: Camera, cell: Cell) -> Bool {
 
 test "a picture of any shape shows all that the player is working on" (
   drawn: List<Cell>,
+  cursor: Cell?,
   width: Pixels,
   height: Pixels,
 ) {
   var colony = mounds.founding()
   colony.draw(drawn, :tunnel)
-  camera = framing(colony, point(F64(width), F64(height)))
+  camera = framing(colony, cursor, point(F64(width), F64(height)))
 
   expect shows(camera, heap_cell)
+  if cursor is some(cell) { expect shows(camera, cell) }
   for cell in 0..cell_count {
     if colony.works.target(cell).is_made() { expect shows(camera, cell) }
   }
