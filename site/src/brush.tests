@@ -100,3 +100,14 @@ test "the camera pulls back to follow the keyboard's cursor, but not the pointer
   wait(1s)
   expect color_of(tab, -5, 2).b < 70
 }
+
+test "a line outlasts a stray touch" {
+  tab = new_colony()
+  point_at(tab, 3, -3)
+  tab.pointer_down()
+  tab.finger_down(picture(), 20.0, 200.0)
+  tab.cancel_touch()
+  point_at(tab, 5, -3)
+  tab.pointer_up()
+  expect names_at(tab, [(3, -3), (5, -3)]) == ["Planned tunnel", "Planned tunnel"]
+}
