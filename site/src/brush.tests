@@ -101,13 +101,16 @@ test "the camera pulls back to follow the keyboard's cursor, but not the pointer
   expect color_of(tab, -5, 2).b < 70
 }
 
-test "a line outlasts a stray touch" {
+test "a line outlasts a stray touch, whatever that does" {
+  set_time_limit(120s)
   tab = new_colony()
   point_at(tab, 3, -3)
   tab.pointer_down()
-  tab.finger_down(picture(), 20.0, 200.0)
-  tab.cancel_touch()
+  (x, y) = pixel_of(tab, -5, -4)
+  tab.finger_down(picture(), x, y)
+  if each(false, true) { tab.finger_move(picture(), x + 5.0, y) }
+  each(tab.finger_up(), tab.cancel_touch())
   point_at(tab, 5, -3)
   tab.pointer_up()
-  expect names_at(tab, [(3, -3), (5, -3)]) == ["Planned tunnel", "Planned tunnel"]
+  expect names_at(tab, [(3, -3), (5, -3), (-5, -4)]) == ["Planned tunnel", "Planned tunnel", "Soil"]
 }
