@@ -55,6 +55,10 @@ pub fn release(event: PointerEvent) {
 
 pub fn cancel() { @line = none }
 
+pub fn interrupt(event: PointerEvent) {
+  if event.id == @pointer_id { cancel() }
+}
+
 // A finger leaves as soon as it lifts, and its owner still wants to read about the cell.
 pub fn leave(event: PointerEvent) {
   if not event.touch { @cursor = none }

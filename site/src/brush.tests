@@ -114,3 +114,12 @@ test "a line outlasts a stray touch, whatever that does" {
   tab.pointer_up()
   expect names_at(tab, [(3, -3), (5, -3), (-5, -4)]) == ["Planned tunnel", "Planned tunnel", "Soil"]
 }
+
+test "a line is dropped if its own touch is interrupted" {
+  tab = new_colony()
+  (x, y) = pixel_of(tab, 3, -4)
+  tab.finger_down(picture(), x, y)
+  tab.cancel_touch()
+  draw(tab, [(5, -4)])
+  expect names_at(tab, [(3, -4), (5, -4)]) == ["Soil", "Planned tunnel"]
+}

@@ -60,7 +60,7 @@ pub view Stage() {
       on.pointerdown={brush.press(event, @viewpoint)}
       on.pointermove={brush.drag(event, @viewpoint)}
       on.pointerup={brush.release(event)}
-      on.pointercancel={brush.cancel()}
+      on.pointercancel={brush.interrupt(event)}
       on.pointerleave={brush.leave(event)}
       on.keydown={brush.press_key(event)}
     ></canvas>
