@@ -123,3 +123,10 @@ test "a line is dropped if its own touch is interrupted" {
   draw(tab, [(5, -4)])
   expect names_at(tab, [(3, -4), (5, -4)]) == ["Soil", "Planned tunnel"]
 }
+
+test "erasing the founders' plug doesn't bring advice about holes" {
+  tab = new_colony()
+  tab.click("Erase")
+  draw(tab, [(0, 0), (0, -1)])
+  expect tab.has_text(css(".toasts"), "Tunnel") and not tab.has_text(css(".toasts"), "hole")
+}
