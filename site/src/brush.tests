@@ -130,3 +130,14 @@ test "erasing the founders' plug doesn't bring advice about holes" {
   draw(tab, [(0, 0), (0, -1)])
   expect tab.has_text(css(".toasts"), "Tunnel") and not tab.has_text(css(".toasts"), "hole")
 }
+
+test "whatever is erased below the ground, the tool that's advised instead works there" {
+  set_time_limit(120s)
+  cell = each((2, -2), (1, -2), (4, -2), (0, -1))
+  tab = new_colony()
+  tab.click("Erase")
+  draw(tab, [cell])
+  tab.click(if tab.has_text(css(".toasts"), "Wall") { "Wall" } else { "Tunnel" })
+  draw(tab, [cell])
+  expect names_at(tab, [cell])[0].starts_with("Planned")
+}
