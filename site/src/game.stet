@@ -79,7 +79,11 @@ pub fn plan(cells: [Cell], tile: Tile) {
 
   if tile == :sky
       and cells.all(cell => is_underground(cell) and not @colony.works.plans.has(cell)) {
-    toasts.show("A hole can't be erased, but Wall will fill it in.")
+    if cells.any(cell => @colony.works.earth.tiles[cell].is_hollow()) {
+      toasts.show("A hole can't be erased, but Wall will fill it in.")
+    } else {
+      toasts.show("Solid ground can't be erased, but Tunnel will dig it out.")
+    }
   }
 
   @colony.draw(cells, tile)
