@@ -10,6 +10,14 @@ test "a first visit opens on the grown mound, and a new colony is one chamber" {
   expect figures(tab) == ["10", "10", "0", "1 m"]
 }
 
+test "the page warns that the grown mound isn't saved" {
+  warning = "You can draw on this mound, but it isn't saved."
+  tab = open_tab("/")
+  expect tab.is_visible(warning)
+  tab.click("Start your own colony")
+  expect not tab.is_visible(warning)
+}
+
 test "the suggested loop meets the first goal" {
   set_time_limit(120s)
   tab = new_colony()
