@@ -22,6 +22,9 @@ pub fn Tile.is_made(self) -> Bool { self is :wall | :tunnel | :garden }
 
 // How many pellets a tile is made of. A hollow below the ground needs no lining.
 pub fn cost(tile: Tile, cell: Cell) -> Size {
+  // Nothing can be built for free, which the claims on Earth would otherwise allow.
+  claim (result > 0) == (tile == :wall or (tile is :tunnel | :garden and cell < first_underground))
+
   match tile {
     :sky | :soil => 0
     :wall => 3

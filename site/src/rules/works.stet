@@ -41,6 +41,12 @@ pub fn Works.draw(edit self, cells: [Cell], tile: Tile) {
   claim identical(@earth, old @earth)
   claim if old @is_sound() { @is_sound() }
 
+  // A stroke changes no plan but those under it, and never asks for another tile than its own.
+  claim every cell: Cell {
+    @plans.get(cell) == (old @plans).get(cell)
+      or (cells.has(cell) and (@plans.get(cell) else tile) == tile)
+  }
+
   if tile == :sky { return @erase(cells) }
   for cell in cells { @plan(cell, tile) }
 }
