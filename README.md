@@ -8,6 +8,16 @@ It's written in Stet, whose pages are experimental. It has only been tried in Ch
     stet test           # the page tests need Chromium
     stet prove
 
+## Questions for the owner
+
+The claims allow each of these, and the brief doesn't settle them.
+
+1. **Is a blind shaft with a wide mouth a dead end?** It isn't now ([see below](#what-counts-as-a-dead-end)), so gardens in its first two rows get enough air to feed 3 workers and 1. Stilling it needs a rule that tells it from a wide stretch of a loop.
+2. **Is a tunnel beside a sealed pocket of sky an "outer" chimney?** It is now. One that's walled in all round still warms to 31 °C by day, and reads 89% fresh. Counting only sky that's joined to the open air would also change every bare arch, in mounds that are already saved.
+3. **Should a save that's edited by hand be refused** if it awards itself goals, workers or crops, or leaves a tile floating? It loads and plays now. Only the floating tile could be detected.
+4. **Should a refused save be kept, and the player told?** The page now opens as on a first visit, and starting a colony replaces that save.
+5. **Should scarce pellets finish one tile at a time?** They now go to the nearest site, and stay there. So the page can say "Out of pellets" while the ledger counts ten as spare, on half-built tiles.
+
 ## How to play
 
 A first visit opens on a grown mound, which you can draw on freely. Press **Start your own colony** to begin. Your colony is saved in the browser, and the grown mound isn't.
@@ -35,22 +45,23 @@ These hold for every mound, after every step and every stroke. The claims are in
 | Air entering a junction equals the air leaving it | It does so exactly, in every cell. What leaves one cell enters the next, and none passes through a wall of the mound as it now stands. Any part of the mound lets out as much as it lets in. | Still air would pass. That a loop turns at all is only tested. | draft, dead_ends, colony |
 | Dead ends get no draft | No air moves in any cell of a dead end. Nor does any go through a part's only way in, if that's one tile wide, whatever is behind it. | The proof takes "no loop" to mean that the part's walls are all in one piece. How a draft fades in a wider mouth is only tested. | dead_ends, maze |
 | Workers plant the freshest empty chamber first | A worker that arrives to plant does so exactly if its chamber is the freshest empty one at that moment, or the one chosen from a tie. No step plants a chamber while a fresher one stands empty. | That workers set out to plant is only tested. The grown mound and a restored save start with crops in place. | gardens, colony |
-| Every pellet in the mound was dug from below | Each pellet is in one place, and is out of the ground exactly when there's a hole where it came from. Every tile has all of its pellets, and dug = built in + carried + spare. A carried pellet has exactly one worker under it, and no worker holds any other. | What each tile costs, and that pellets get where they're going, are only tested. | earth, colony |
+| Every pellet in the mound was dug from below | Each pellet is in one place, and is out of the ground exactly when there's a hole where it came from. Nothing is built for free, every tile has all of its pellets, and dug = built in + carried + spare. A carried pellet has exactly one worker under it, and no worker holds any other. | How many pellets each tile takes, and that they get where they're going, are only tested. | earth, colony |
 | There are 10 to 150 workers | Hatching and starving never take a colony past those limits. | How many a garden feeds, and how fast they hatch and starve, are only tested. | colony |
-| Workers build what was planned | A tile only changes to what was planned there. Nothing new is built above the workers' reach, and nothing at all on the queen's cell or the heap. | That a plan gets finished is only tested. | works, colony |
+| Workers build what was planned | A stroke only changes the plans under it, and only asks for its own tile. A tile only changes to what was planned there. Nothing new is built above the workers' reach, and nothing at all on the queen's cell or the heap. | That a stroke does leave a plan, and that it gets finished, are only tested. A tile that's already above their reach can still be changed or taken down. | works, colony |
 | Only a tunnel is a chimney | A cell counts as a chimney exactly if it's a tunnel above the ground, with sky or the picture's edge beside it. | What a chimney does to its air is only tested. | weather |
+| The chart shows a chimney's draft | Each sample is zero exactly if no chimney has a draft, and otherwise is the draft of one that has. | Which chimney it follows, and whether it shows up or down, are only tested. | breaths |
 | A reload keeps the colony | If a save is restored, it has the goals, time, number of workers, walls, tunnels and garden chambers that were saved. | It's only tested that the game's own saves are accepted, that they keep plans, crops, pellets and freshness, and that they get to the browser's storage and back. | saved |
 
-The proofs say nothing about a call that panics or never ends. The prover lists no assumptions. It once assumed that the helper `is_open_from` returns, and that's now proved.
+The proofs say nothing about a call that panics or never ends. The prover lists no assumptions.
 
 ### Checked as the game runs
 
 - When a colony is made, it's checked to have 10 to 150 workers, room for the queen and the heap, and no pellet in the air. The proofs take over from there.
-- A save is refused if its numbers are out of range, its pellets don't pay for its tiles, or it has no room for the queen or the heap. The page then opens as on a first visit. A save that's edited by hand can still award itself goals, workers and crops, or leave a tile floating.
+- A save is refused if its numbers are out of range, its pellets don't pay for its tiles, or it has no room for the queen or the heap. The page then opens as on a first visit.
 
 ### Only tested
 
-Besides the third column above: the draft's strength and direction, how air freshens and goes stale, the workers' routes, that nothing is left floating, why work is held up, that the goals can be met, two tabs sharing a colony, and what the page shows. A plain flood fill over random tunnels also checks where air can move, and random games are saved and restored after each stroke.
+Besides the third column above: the draft's strength and direction, that a loop doesn't stir one that it shares no air with, how air freshens and goes stale, the workers' routes, that nothing is left floating, why work is held up, that the goals can be met, two tabs sharing a colony, that the camera keeps every plan in view, and what the page shows. A plain flood fill over random tunnels also checks where air can move, and random games are saved and restored after each stroke.
 
 ## Where the brief was silent
 
@@ -58,11 +69,11 @@ Besides the third column above: the draft's strength and direction, how air fres
 - A loop needs a pillar inside it, and one side that's warmer than the other. Tunnels side by side are just a room, and a loop with no way to a chimney stays still.
 - A tile of soil yields 4 pellets. A wall uses 3, and above the ground a tunnel uses 2 and a garden 3. Spare pellets wait on a heap. Neither the heap nor the queen's cell can be built on.
 - A garden feeds up to 4 workers, and every 4 workers reach one tile higher. Unfed workers die off slowly. There are never fewer than 10, or more than 150.
-- After a reload, pellets that were being carried are on the heap, and the draft and its chart start afresh.
-- If the colony is open in two tabs, one pauses and follows the other.
+- The colony is saved every three seconds, and at each stroke or pause, and when the page is hidden or closed. After a reload, pellets that were being carried are on the heap, and the draft and its chart start afresh.
+- If the colony is open in two tabs, one pauses and follows the other. Unpausing it makes it the one that runs.
 
 ## The code
 
 site/src/rules has the simulation, with no vars or views, and colony.stet is the place to start. site/src/paint draws it on the canvas. The files in site/src have the page's state (game.stet and brush.stet) and its views.
 
-The page uses Stet's look, icons, dialog, toasts, tooltips and shortcuts. It leaves out extra/zoomable, since dragging and the arrow keys are needed for drawing, so the camera frames the mound by itself. It also leaves out extra/undo, since workers act on a plan at once, and going back would rewind the whole colony. Erase does that job.
+The page uses Stet's look, icons, dialog, toasts, tooltips and shortcuts. It leaves out extra/zoomable, since dragging and the arrow keys are needed for drawing, so the camera frames the mound, its plans and the keyboard's cursor by itself. It also leaves out extra/undo, since workers act on a plan at once, and going back would rewind the whole colony. Erase does that job.
