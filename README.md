@@ -8,16 +8,6 @@ It's written in Stet, whose pages are experimental. It has only been tried in Ch
     stet test           # the page tests need Chromium
     stet prove
 
-## Questions for the owner
-
-The claims allow each of these, and the brief doesn't settle them.
-
-1. **Is a blind shaft with a wide mouth a dead end?** It isn't now ([see below](#what-counts-as-a-dead-end)), so gardens in its first two rows get enough air to feed 3 workers and 1. Stilling it needs a rule that tells it from a wide stretch of a loop.
-2. **Is a tunnel beside a sealed pocket of sky an "outer" chimney?** It is now. One that's walled in all round still warms to 31 °C by day, and reads 89% fresh. Counting only sky that's joined to the open air would also change every bare arch, in mounds that are already saved.
-3. **Should a save that's edited by hand be refused** if it awards itself goals, workers or crops, or leaves a tile floating? It loads and plays now. Only the floating tile could be detected.
-4. **Should a refused save be kept, and the player told?** The page now opens as on a first visit, and starting a colony replaces that save.
-5. **Should scarce pellets finish one tile at a time?** They now go to the nearest site, and stay there. So the page can say "Out of pellets" while the ledger counts ten as spare, on half-built tiles.
-
 ## How to play
 
 A first visit opens on a grown mound, which you can draw on freely. Press **Start your own colony** to begin. Your colony is saved in the browser, and the grown mound isn't.
@@ -33,8 +23,25 @@ A first visit opens on a grown mound, which you can draw on freely. Press **Star
 
 A dead end is a part of the mound that has **one way in, one tile wide, and no loop in it.** Behind that door it may be of any length and width, and may branch or open into rooms. No air moves anywhere in it. These two aren't dead ends:
 
-- **A blind shaft whose mouth is two or more tiles wide.** That's a bay in the tunnel's side. A passing draft dips in at one side of the mouth and out at the other, and fades with depth. Under the suggested first loop, at 15:00 on day 2, a shaft that's two wide reads 13, 3, 1 and none, row by row. Give it a mouth of one tile, and every row reads none.
+- **A blind shaft whose mouth is two or more tiles wide.** That's a bay in the tunnel's side, and it keeps its draft. A passing draft dips in at one side of the mouth and out at the other, and fades with depth. Under the suggested first loop, at 15:00 on day 2, a shaft that's two wide reads 13, 3, 1 and none, row by row. Give it a mouth of one tile, and every row reads none.
 - **A loop that's joined to the nest by one passage.** It can turn by itself, though that passage gets no draft.
+
+### What counts as a chimney
+
+A chimney is a tunnel above the ground with sky beside it. A pocket of sky inside the mound is a hole right through it, open in front of the cutaway and behind. So a tunnel beside one is a chimney too.
+
+### When pellets are scarce
+
+- If the workers can get at a plan, the work only stops short of it when the ledger's spare pellets, wherever they lie, are too few to finish it. That goes for a plan that's drawn later, too.
+- The workers choose which plans to finish. Pellets on a half-built tile that can't be finished go to a tile that they can finish.
+- Once nothing more can be finished, the work comes to rest, and nobody carries a pellet.
+
+### A save that can't be opened
+
+- If a save can't be read, or is refused, the page opens on the grown mound and says "Your saved colony couldn't be opened."
+- **Start your own colony** then asks before it replaces that save. Until the player agrees, nothing that they do in that tab alters it.
+- If another tab saves a good colony meanwhile, the notice goes, and the button leads to that colony with no question. A tab that's already playing a colony goes on saving it.
+- A save that's edited by hand may award itself goals, workers or crops, or leave a tile floating, so long as it can't make pellets or break the page.
 
 ### Proved
 
