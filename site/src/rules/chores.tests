@@ -1,7 +1,10 @@
+import random
 import ./colony { Colony }
+import ./earth { cost }
 import ./grid { spot }
 import ./holdups { standstill }
 import ./mounds
+import ./scribbling { scribble }
 
 const seconds_in_a_day = 48
 
@@ -57,4 +60,41 @@ test "pellets that are dug far apart are brought together" {
   colony.draw([-16, -12, 5, 9, 13, 17].map(across => spot(across, 0)), :tunnel)
   colony.advance(60.0)
   expect ledger(colony) == [52, 51, 0, 1] and colony.works.plans.size == planned - 11
+}
+
+// Lets the workers do all that they will, and checks by the ledger that they couldn't do more.
+fn expect_work_to_be_done(edit colony: Colony) {
+  last_day = colony.weather.day() + 3
+  while not colony.works.plans.is_empty() and standstill(colony) is none {
+    colony.advance(0.5)
+    expect colony.weather.day() <= last_day
+  }
+
+  for cell, tile in colony.works.plans {
+    if tile == :sky or not colony.works.is_workable(cell, colony.reach()) { continue }
+    earth = colony.works.earth
+    expect earth.ledger().spare < cost(tile, cell) - cost(earth.tiles[cell], cell)
+  }
+
+  // This gives them time to clear away what's left.
+  colony.advance(30.0)
+  expect_rest(edit colony, 5)
+}
+
+test "whatever is drawn, work only stops when too few pellets are spare, and then rests" (
+  seed: Int,
+) {
+  set_time_limit(120s)
+  var colony = mounds.founding(), rng = random.new(seed)
+  for _ in 0..3 {
+    for _ in 0..4 {
+      scribble(edit colony, edit rng)
+      across = rng.below(36) - 20
+      colony.draw(surface(across, across + 5), if rng.chance(0.7) { :wall } else { :tunnel })
+      colony.draw([spot(rng.below(41) - 20, 0)], :tunnel)
+      colony.advance(6.0 * rng.float())
+    }
+
+    expect_work_to_be_done(edit colony)
+  }
 }

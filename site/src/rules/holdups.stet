@@ -1,5 +1,6 @@
 // Why a plan isn't being worked on.
 import ./colony { Colony }
+import ./earth { cost }
 import ./grid { Cell, cell_count, flood, level_of, neighbors, sky_rows }
 import ./works { Works }
 
@@ -10,8 +11,16 @@ pub table Holdup | advice: Str {
   load_bearing   | "The crossed tile holds up more of the mound. Erase what's on it first."
 }
 
+// Whether a player who counts by the ledger would find too few pellets to finish a cell's plan.
+spec fn ledger_falls_short(works: Works, cell: Cell) -> Bool {
+  ledger = works.earth.ledger()
+  ledger.spare + ledger.carried < cost(works.target(cell), cell) - cost(works.earth.tiles[cell], cell)
+}
+
 // What the player has to do about a plan. There's nothing, if it's only waiting for other plans.
 pub fn holdup_at(colony: Colony, cell: Cell) -> Holdup? {
+  claim if result == :no_pellets { ledger_falls_short(colony.works, cell) }
+
   (works, is_supplied) = (colony.works, has_pellets(colony))
   match try site_holdup(colony, cell, is_supplied) {
     :cut_off if plans_lead_to(works, cell, colony.reach()) => shortage(works, cell, is_supplied)
@@ -63,6 +72,13 @@ fn has_pellets(colony: Colony) -> Bool {
 
 // If every plan is held up, gives the reason that comes first in the table.
 pub fn standstill(colony: Colony) -> Holdup? {
+  // Work is never said to have stopped while there are pellets for a site that's open.
+  claim result is none or every cell, _ in colony.works.plans {
+    if colony.works.is_workable(cell, colony.reach()) and colony.works.shortfall(cell) > 0 {
+      ledger_falls_short(colony.works, cell)
+    }
+  }
+
   is_supplied = has_pellets(colony)
   var reasons = List<Holdup>()
   for cell, _ in colony.works.plans { reasons.push(try site_holdup(colony, cell, is_supplied)) }
