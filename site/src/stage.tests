@@ -1,5 +1,5 @@
 import test_tabs { BrowserTab, css, wait }
-import ./playing { caption_at, draw, new_colony, picture, pixel_of }
+import ./playing { caption_at, draw, ledger, new_colony, picture, pixel_of }
 
 with test_tabs
 
@@ -14,6 +14,16 @@ test "the page says when the pellets have run out, until more are dug" {
   draw(tab, [(-3, -2), (-4, -2)])
   wait(15s)
   expect warning(tab) == "" and caption_at(tab, -2, 4).starts_with("Chimney")
+}
+
+test "when the page says that the pellets have run out, the ledger agrees" {
+  tab = new_colony()
+  tab.resize(1200, 600)
+  wait(500ms)
+  tab.click("Wall")
+  draw(tab, [(-10, 1), (-4, 1)])
+  wait(15s)
+  expect warning(tab).starts_with("Out of pellets.") and ledger(tab) == [28, 27, 0, 1]
 }
 
 test "the page says why a plan can't be worked on" {

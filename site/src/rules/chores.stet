@@ -32,7 +32,30 @@ pub fn survey(works: Works, reach: Int, to_plant: Cell?) -> Chores {
     }
   }
 
+  // Until the digging and taking down are over, there may be more pellets to come.
+  if chores.to_finish.is_empty() and not chores.to_supply.is_empty() { chores.ration(works) }
   chores
+}
+
+// Keeps only as many sites as the pellets can finish, and frees those that lie at the others. The
+// sites that lack least come first, so carrying pellets to them never changes the choice.
+fn Chores.ration(edit self, works: Works) {
+  var pellets = works.earth.ledger().unbuilt()
+  for site in @to_supply.keys().sorted_by(cell => works.shortfall(cell)) {
+    if works.price(site) <= pellets {
+      pellets -= works.price(site)
+      continue
+    }
+
+    @to_supply.swap_remove(site)
+    @demand -= works.shortfall(site)
+    if works.earth.loose(site) > 0 { @spare[site] = works.earth.loose(site) }
+  }
+}
+
+// Whether a worker who has come to a cell for a pellet may still take one.
+pub fn may_take_from(works: Works, cell: Cell, reach: Int) -> Bool {
+  works.spare(cell) > 0 or survey(works, reach, none).spare.has(cell)
 }
 
 // Crosses off a job that a worker has taken.

@@ -1,9 +1,11 @@
 import random
+import ./blueprint
 import ./colony { Colony }
 import ./earth { cost }
 import ./grid { spot }
 import ./holdups { standstill }
 import ./mounds
+import ./saved { Saved }
 import ./scribbling { scribble }
 
 const seconds_in_a_day = 48
@@ -60,6 +62,29 @@ test "pellets that are dug far apart are brought together" {
   colony.draw([-16, -12, 5, 9, 13, 17].map(across => spot(across, 0)), :tunnel)
   colony.advance(60.0)
   expect ledger(colony) == [52, 51, 0, 1] and colony.works.plans.size == planned - 11
+}
+
+test "a saved colony whose pellets lie on ten half-built walls finishes three" {
+  var earth = mounds.founding().works.earth
+  for cell in surface(2, 11) {
+    earth.put_down(earth.pick_up(heap_cell) else panic("the heap has ten"), cell)
+  }
+
+  var stuck = Colony(earth)
+  stuck.draw(surface(2, 11), :wall)
+  var colony = Saved.of(stuck).restore() else panic("it wasn't restored")
+  colony.advance(20.0)
+  expect ledger(colony) == [28, 27, 0, 1] and colony.works.earth.piles[heap_cell] == 1
+}
+
+test "walls go up as fast as the pellets for them are dug" {
+  var colony = mounds.founding()
+  colony.draw(surface(-20, 20), :wall)
+  colony.draw(List.filled_by(41, i => spot(i - 20, 0)), :tunnel)
+
+  // Taking each pellet straight to the nearest site does it in 24.4 seconds.
+  colony.advance(27.0)
+  expect colony.works.plans.is_empty()
 }
 
 // Lets the workers do all that they will, and checks by the ledger that they couldn't do more.

@@ -3,7 +3,7 @@ import random { Rng }
 import ./air { Air }
 import ./blueprint { heap_cell }
 import ./breaths { Breaths }
-import ./chores { survey }
+import ./chores { may_take_from, survey }
 import ./earth { Earth, Pellet, Tile }
 import ./gardens { Gardens }
 import ./grid { Cell, Side, cell_count, level_of, sky_rows }
@@ -221,7 +221,7 @@ fn complete_job(
     :rest => {}
     :finish(cell) => works.finish(cell, reach)
     :plant(cell) => _ = gardens.plant(cell, works.earth.tiles, freshness)
-    :fetch(cell) => if worker.load is none and works.spare(cell) > 0 {
+    :fetch(cell) => if worker.load is none and may_take_from(works, cell, reach) {
       worker.load = works.earth.pick_up(cell)
     }
     :deliver(cell) => {

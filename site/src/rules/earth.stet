@@ -137,6 +137,8 @@ pub fn Earth.put_down(edit self, pellet: Pellet, cell: Cell) {
 // `dug` is counted from the holes in the ground, and the rest from where the pellets are now.
 pub data Ledger { dug: Int, built: Int, carried: Int, spare: Int }
 
+pub fn Ledger.unbuilt(self) -> Int { @carried + @spare }
+
 pub fn Earth.ledger(self) -> Ledger {
   claim result.dug == result.built + result.carried + result.spare
 

@@ -1,7 +1,7 @@
 // Why a plan isn't being worked on.
 import ./colony { Colony }
 import ./earth { cost }
-import ./grid { Cell, cell_count, flood, level_of, neighbors, sky_rows }
+import ./grid { Cell, flood, level_of, neighbors, sky_rows }
 import ./works { Works }
 
 pub table Holdup | advice: Str {
@@ -14,16 +14,17 @@ pub table Holdup | advice: Str {
 // Whether a player who counts by the ledger would find too few pellets to finish a cell's plan.
 spec fn ledger_falls_short(works: Works, cell: Cell) -> Bool {
   ledger = works.earth.ledger()
-  ledger.spare + ledger.carried < cost(works.target(cell), cell) - cost(works.earth.tiles[cell], cell)
+  ledger.spare + ledger.carried
+    < cost(works.target(cell), cell) - cost(works.earth.tiles[cell], cell)
 }
 
 // What the player has to do about a plan. There's nothing, if it's only waiting for other plans.
 pub fn holdup_at(colony: Colony, cell: Cell) -> Holdup? {
   claim if result == :no_pellets { ledger_falls_short(colony.works, cell) }
 
-  (works, is_supplied) = (colony.works, has_pellets(colony))
-  match try site_holdup(colony, cell, is_supplied) {
-    :cut_off if plans_lead_to(works, cell, colony.reach()) => shortage(works, cell, is_supplied)
+  (works, pellets) = (colony.works, colony.works.earth.ledger().unbuilt())
+  match try site_holdup(colony, cell, pellets) {
+    :cut_off if plans_lead_to(works, cell, colony.reach()) => shortage(works, cell, pellets)
     :cut_off if plans_lead_to(works, cell, sky_rows) => :too_high
     :load_bearing if not holds_up_a_kept_tile(works, cell) => none
     reason => reason
@@ -48,26 +49,18 @@ fn holds_up_a_kept_tile(works: Works, cell: Cell) -> Bool {
 }
 
 // Why a plan can't be worked on at this moment.
-fn site_holdup(colony: Colony, cell: Cell, is_supplied: Bool) -> Holdup? {
+fn site_holdup(colony: Colony, cell: Cell, pellets: Int) -> Holdup? {
   (works, reach) = (colony.works, colony.reach())
   if not works.is_workable(cell, reach) {
     return if level_of(cell) > reach { :too_high } else { :cut_off }
   }
 
   if works.target(cell) == :sky and works.holds_something_up(cell) { return :load_bearing }
-  shortage(works, cell, is_supplied)
+  shortage(works, cell, pellets)
 }
 
-fn shortage(works: Works, cell: Cell, is_supplied: Bool) -> Holdup? {
-  if works.shortfall(cell) > 0 and not is_supplied { :no_pellets } else { none }
-}
-
-fn has_pellets(colony: Colony) -> Bool {
-  for cell in 0..cell_count {
-    if colony.works.earth.piles[cell] > 0 and colony.works.spare(cell) > 0 { return true }
-  }
-
-  colony.workers.any(worker => worker.load is not none)
+fn shortage(works: Works, cell: Cell, pellets: Int) -> Holdup? {
+  if works.price(cell) > pellets { :no_pellets } else { none }
 }
 
 // If every plan is held up, gives the reason that comes first in the table.
@@ -79,8 +72,8 @@ pub fn standstill(colony: Colony) -> Holdup? {
     }
   }
 
-  is_supplied = has_pellets(colony)
+  pellets = colony.works.earth.ledger().unbuilt()
   var reasons = List<Holdup>()
-  for cell, _ in colony.works.plans { reasons.push(try site_holdup(colony, cell, is_supplied)) }
+  for cell, _ in colony.works.plans { reasons.push(try site_holdup(colony, cell, pellets)) }
   reasons.min_by(reason => Int(reason))
 }

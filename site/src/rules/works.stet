@@ -96,6 +96,11 @@ pub fn Works.is_workable(self, cell: Cell, reach: Int) -> Bool {
   level_of(cell) <= reach and neighbors(cell).any(next => @earth.tiles[next].is_made())
 }
 
+// How many spare pellets a cell's plan will use up, counting any that are already there.
+pub fn Works.price(self, cell: Cell) -> Int {
+  cost(@target(cell), cell) - cost(@earth.tiles[cell], cell)
+}
+
 // How many more pellets a cell needs.
 pub fn Works.shortfall(self, cell: Cell) -> Int {
   max(cost(@target(cell), cell) - @earth.piles[cell], 0)
