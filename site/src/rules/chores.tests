@@ -123,3 +123,15 @@ test "whatever is drawn, work only stops when too few pellets are spare, and the
     expect_work_to_be_done(edit colony)
   }
 }
+
+// Only a save that's edited by hand has a tile like this one, at 3 across and level 4.
+fn under_a_floating(mark: Str) -> Colony {
+  Colony(blueprint.build("......{mark}\n.\n.\n.\n-\no\no\no"))
+}
+
+test "no pellets are kept for a plan beside a floating tile" {
+  var colony = under_a_floating("#")
+  colony.draw([spot(4, 4)] + surface(-3, -1), :wall)
+  colony.advance(20.0)
+  expect colony.works.plans.keys() == [spot(4, 4)]
+}
