@@ -1,7 +1,7 @@
 import random
 import ./blueprint
 import ./colony { Colony }
-import ./earth { cost }
+import ./earth { Tile, cost }
 import ./grid { spot }
 import ./holdups { standstill }
 import ./mounds
@@ -125,8 +125,8 @@ test "whatever is drawn, work only stops when too few pellets are spare, and the
 }
 
 // Only a save that's edited by hand has a tile like this one, at 3 across and level 4.
-fn under_a_floating(mark: Str) -> Colony {
-  Colony(blueprint.build("......{mark}\n.\n.\n.\n-\no\no\no"))
+fn under_a_floating(mark: Str, nest_width: Int = 1) -> Colony {
+  Colony(blueprint.build("......{mark}\n.\n.\n.\n-\no\no\n{"o".repeat(nest_width)}"))
 }
 
 test "no pellets are kept for a plan beside a floating tile" {
@@ -134,4 +134,14 @@ test "no pellets are kept for a plan beside a floating tile" {
   colony.draw([spot(4, 4)] + surface(-3, -1), :wall)
   colony.advance(20.0)
   expect colony.works.plans.keys() == [spot(4, 4)]
+}
+
+test "whatever is planned on or beside a floating tile, the work on the ground gets done" {
+  // With the narrow nest, some of the workers start in the floating tile, if it's hollow.
+  var colony = under_a_floating(each("g", "o", "#"), nest_width: each(41, 1))
+  colony.draw([spot(each(3, 4), 4)], each(Tile.garden, :wall, :tunnel, :sky))
+  colony.draw(surface(-3, -1), :wall)
+  colony.advance(30.0)
+  expect surface(-3, -1).all(cell => colony.works.earth.tiles[cell] == :wall)
+  expect_rest(edit colony, 5)
 }
