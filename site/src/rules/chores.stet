@@ -1,6 +1,6 @@
 // A list of the work that's waiting, from which free workers take their jobs.
 import ./blueprint { heap_cell }
-import ./grid { Cell, cell_count, level_of }
+import ./grid { Cell, cell_count, flood, level_of }
 import ./works { Works }
 
 pub type Job = rest | finish(Cell) | fetch(Cell) | deliver(Cell) | plant(Cell)
@@ -32,16 +32,28 @@ pub fn survey(works: Works, reach: Int, to_plant: Cell?) -> Chores {
     }
   }
 
+  if chores.to_supply.is_empty() and chores.spare.all((cell, _) => cell == heap_cell) {
+    return chores
+  }
+
+  // An edited save may have a floating tile, and no pellet can be carried to or from that.
+  within_walk = flood(heap_cell, (from, _, _) => works.is_walkable(from))
+  chores.to_supply.retain_all(within_walk)
+  chores.spare.retain((cell, _) => within_walk.has(cell))
+
   // Until the digging and taking down are over, there may be more pellets to come.
-  if chores.to_finish.is_empty() and not chores.to_supply.is_empty() { chores.ration(works) }
+  if not chores.to_finish.has_any(within_walk) { chores.ration(works) }
   chores
 }
 
 // Keeps only as many sites as the pellets can finish, and frees those that lie at the others. The
 // sites that lack least come first, so carrying pellets to them never changes the choice.
 fn Chores.ration(edit self, works: Works) {
-  var pellets = works.earth.ledger().unbuilt()
-  for site in @to_supply.keys().sorted_by(cell => works.shortfall(cell)) {
+  sites = @to_supply.keys().sorted_by(site => works.shortfall(site))
+  var pellets = works.earth.ledger().carried
+    + @spare.values().sum()
+    + sites.sum(site => works.earth.loose(site))
+  for site in sites {
     if works.price(site) <= pellets {
       pellets -= works.price(site)
       continue
