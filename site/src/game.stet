@@ -1,5 +1,6 @@
 // The colony that's on show, and all the ways in which the player can change it.
 import storage
+import widgets/dialog
 import widgets/toasts
 import ./paint/wisps { Wisps }
 import ./rules/blueprint { heap_cell, read_drawing }
@@ -23,10 +24,13 @@ pub var wisps = Wisps()
 pub var is_paused = false
 pub var is_fast = false
 
-// While the player visits the grown mound, their own colony waits here, if they have one yet.
+// While the player visits the grown mound, any colony that they've played in this tab waits here.
 pub var is_visiting = saved_colony() is none
 var home: Colony? = none
-pub live has_home = @home is not none
+pub live has_home = not @is_visiting or @home is not none or saved_colony() is not none
+
+// Something is saved, but it's no colony, and this tab has none of its own to go on with.
+pub live cannot_open = not @has_home and (@store.is_unreadable or @store.found is not none)
 
 const first_loop: List<(Cell, Tile)> = read_drawing(mounds.first_loop)
 
@@ -103,10 +107,21 @@ pub fn visit_grown_mound() {
   show(mounds.grown())
 }
 
-pub fn go_home() {
+pub action go_home() {
+  skip if running
+
   if not @is_visiting { return }
+  if @cannot_open and not await agrees_to_replace() { return }
   @is_visiting = false
-  show(@home.take() else mounds.founding())
+  show(@home.take() else saved_colony() else mounds.founding())
+}
+
+fn agrees_to_replace() -> Bool {
+  await dialog.confirm(
+    "Replace the colony that couldn't be opened?",
+    accept: "Replace it",
+    is_destructive: true,
+  )
 }
 
 pub fn start_over() { show(mounds.founding()) }
@@ -136,9 +151,12 @@ task save_on_leaving {
 
 // Only one tab runs the colony at a time, or each would keep saving over the other's work.
 fn follow_other_tab() {
+  // There may no longer be anything to ask the player about.
+  if not @cannot_open { go_home.stop() }
+
   theirs = saved_colony() else return
   if @is_visiting {
-    @home = theirs
+    if @home is not none { @home = theirs }
     return
   }
 

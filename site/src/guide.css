@@ -7,6 +7,7 @@
 
 h3 { margin: 0; color: var(--amber); font-size: 1.15rem; font-weight: 500 }
 p { margin-top: 0.35rem; font-size: 0.87rem; line-height: 1.45 }
+.alert { margin-top: 0.75rem }
 button { width: 100%; margin-top: 0.75rem }
 
 .tally {
@@ -19,8 +20,8 @@ button { width: 100%; margin-top: 0.75rem }
   white-space: nowrap;
 }
 
-/* On a phone, the button comes before the words, so that it's on the first screen. */
+/* On a phone, the button and its notice come before the words, so that they're on the first screen. */
 @media (max-width: 820px) {
   .guide { display: grid }
-  button { order: -1; margin: 0 0 0.75rem }
+  .alert, button { order: -1; margin: 0 0 0.75rem }
 }
