@@ -78,11 +78,13 @@ fn Worker.choose(self, chores: Chores, works: Works) -> (Job, List<Cell>)? {
     return (:deliver(trip.goal), trip.route)
   }
 
-  if chores.to_plant is some(chamber) and nearest(works, @at, cell => cell == chamber) is some(trip) {
+  if chores.to_plant is some(chamber)
+      and nearest(works, @at, cell => cell == chamber) is some(trip) {
     return (:plant(chamber), trip.route)
   }
 
-  if not chores.to_finish.is_empty() and nearest(works, @at, cell => chores.to_finish.has(cell)) is some(trip) {
+  if not chores.to_finish.is_empty()
+      and nearest(works, @at, cell => chores.to_finish.has(cell)) is some(trip) {
     return (:finish(trip.goal), trip.route)
   }
 
