@@ -5,9 +5,16 @@ import widgets/tooltips
 import ./caption { Caption }
 import ./clock { ClockBar }
 import ./commands
+import ./game
 import ./panel { Panel }
+import ./rules/mounds
 import ./stage { Stage }
 import ./toolbar { Toolbar }
+
+// A new colony takes the player's yes, unless the page has found no broken save in its way.
+claim before mounds.founding() {
+  dialog.confirm returned true or game.cannot_open() returned false
+}
 
 view Page() {
   <main class="dark" on.keydown={commands.press_key(event)}>

@@ -30,7 +30,9 @@ var home: Colony? = none
 pub live has_home = not @is_visiting or @home is not none or saved_colony() is not none
 
 // Something is saved, but it's no colony, and this tab has none of its own to go on with.
-pub live cannot_open = not @has_home and (@store.is_unreadable or @store.found is not none)
+pub fn cannot_open() -> Bool {
+  not @has_home and (@store.is_unreadable or @store.found is not none)
+}
 
 const first_loop: List<(Cell, Tile)> = read_drawing(mounds.first_loop)
 
@@ -111,7 +113,7 @@ pub action go_home() {
   skip if running
 
   if not @is_visiting { return }
-  if @cannot_open and not await agrees_to_replace() { return }
+  if cannot_open() and not await agrees_to_replace() { return }
   @is_visiting = false
   show(@home.take() else saved_colony() else mounds.founding())
 }
@@ -152,7 +154,7 @@ task save_on_leaving {
 // Only one tab runs the colony at a time, or each would keep saving over the other's work.
 fn follow_other_tab() {
   // There may no longer be anything to ask the player about.
-  if not @cannot_open { go_home.stop() }
+  if not cannot_open() { go_home.stop() }
 
   theirs = saved_colony() else return
   if @is_visiting {

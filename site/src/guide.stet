@@ -11,7 +11,7 @@ pub view Guide() {
         "By day its thin chimneys warm, and the air in them rises. At night they cool, and it sinks. Either way, the fungus gardens below get a breath."
       </p>
       <p>"You can draw on this mound, but it isn't saved."</p>
-      if game.cannot_open {
+      if game.cannot_open() {
         <p class="alert warning" role="alert">"Your saved colony couldn't be opened."</p>
       }
       <button class="primary" on.click={game.go_home()}>
