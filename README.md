@@ -33,15 +33,15 @@ A chimney is a tunnel above the ground with sky beside it. A pocket of sky insid
 ### When pellets are scarce
 
 - If the workers can get at a plan, the work only stops short of it when the ledger's spare pellets, wherever they lie, are too few to finish it. That goes for a plan that's drawn later, too.
-- The workers choose which plans to finish. Pellets on a half-built tile that can't be finished go to a tile that they can finish.
-- Once nothing more can be finished, the work comes to rest, and nobody carries a pellet.
+- The workers choose which plans to finish. While there's digging or taking down to do, pellets go to the nearest site. After that they go to the tiles that lack least, and are taken off any half-built tile that can't be finished.
+- Once nothing more can be finished, what's left is carried to the heap, and the work comes to rest.
 
 ### A save that can't be opened
 
 - If a save can't be read, or is refused, the page opens on the grown mound and says "Your saved colony couldn't be opened."
 - **Start your own colony** then asks before it replaces that save. Until the player agrees, nothing that they do in that tab alters it.
-- If another tab saves a good colony meanwhile, the notice goes, and the button leads to that colony with no question. A tab that's already playing a colony goes on saving it.
-- A save that's edited by hand may award itself goals, workers or crops, or leave a tile floating, so long as it can't make pellets or break the page.
+- If another tab saves a good colony meanwhile, the notice goes, and the button leads to that colony with no question. A tab that's already playing a colony goes on saving it, and so does one that comes back to it from a visit to the grown mound.
+- A save that's edited by hand may award itself goals, workers or crops, or leave a tile floating, so long as it can't make pellets or break the page. No pellet is fetched for or from a part that it cuts off from the surface, until the player joins it up.
 
 ### Proved
 
@@ -55,20 +55,23 @@ These hold for every mound, after every step and every stroke. The claims are in
 | Every pellet in the mound was dug from below | Each pellet is in one place, and is out of the ground exactly when there's a hole where it came from. Nothing is built for free, every tile has all of its pellets, and dug = built in + carried + spare. A carried pellet has exactly one worker under it, and no worker holds any other. | How many pellets each tile takes, and that they get where they're going, are only tested. | earth, colony |
 | There are 10 to 150 workers | Hatching and starving never take a colony past those limits. | How many a garden feeds, and how fast they hatch and starve, are only tested. | colony |
 | Workers build what was planned | A stroke only changes the plans under it, and only asks for its own tile. A tile only changes to what was planned there. Nothing new is built above the workers' reach, and nothing at all on the queen's cell or the heap. | That a stroke does leave a plan, and that it gets finished, are only tested. A tile that's already above their reach can still be changed or taken down. | works, colony |
+| "Out of pellets" agrees with the ledger | A plan is only said to be out of pellets if the spare and carried ones together are too few to finish it. The work is only said to be at a standstill if that's so for every plan that lacks pellets and has a footing within reach. | Saying nothing would pass. That the warning shows, and that the workers do use the last pellets and then rest, are only tested. | holdups |
 | Only a tunnel is a chimney | A cell counts as a chimney exactly if it's a tunnel above the ground, with sky or the picture's edge beside it. | What a chimney does to its air is only tested. | weather |
 | The chart shows a chimney's draft | Each sample is zero exactly if no chimney has a draft, and otherwise is the draft of one that has. | Which chimney it follows, and whether it shows up or down, are only tested. | breaths |
 | A reload keeps the colony | If a save is restored, it has the goals, time, number of workers, walls, tunnels and garden chambers that were saved. | It's only tested that the game's own saves are accepted, that they keep plans, crops, pellets and freshness, and that they get to the browser's storage and back. | saved |
 
-The proofs say nothing about a call that panics or never ends. The prover lists no assumptions.
+One more claim, in site/src/app.stet, covers the whole page: a new colony is only started after the player has said yes to a question, or the page's check for a save that can't be opened has found none. That the check is right, and that nothing else alters such a save, are only tested.
+
+The proofs say nothing about a call that panics or never ends. The page's claim assumes that a page behaves as Stet's experimental model says, and the others assume nothing.
 
 ### Checked as the game runs
 
 - When a colony is made, it's checked to have 10 to 150 workers, room for the queen and the heap, and no pellet in the air. The proofs take over from there.
-- A save is refused if its numbers are out of range, its pellets don't pay for its tiles, or it has no room for the queen or the heap. The page then opens as on a first visit.
+- A save is refused if its numbers are out of range, its pellets don't pay for its tiles, or it has no room for the queen or the heap. The page then [says so](#a-save-that-cant-be-opened).
 
 ### Only tested
 
-Besides the third column above: the draft's strength and direction, that a loop doesn't stir one that it shares no air with, how air freshens and goes stale, the workers' routes, that nothing is left floating, why work is held up, that the goals can be met, two tabs sharing a colony, that the camera keeps every plan in view, and what the page shows. A plain flood fill over random tunnels also checks where air can move, and random games are saved and restored after each stroke.
+Besides the third column above: the draft's strength and direction, that a loop doesn't stir one that it shares no air with, how air freshens and goes stale, the workers' routes, that nothing is left floating, the other reasons why work is held up, that the goals can be met, two tabs sharing a colony, that the camera keeps every plan in view, and what the page shows. A plain flood fill over random tunnels also checks where air can move, and random games are saved and restored after each stroke. Others are played until the work stops, and checked against the ledger.
 
 ## Where the brief was silent
 
