@@ -1,6 +1,6 @@
 # A Mound That Breathes
 
-A game about a termite mound, seen in cutaway. You begin with one stuffy chamber, and draw tunnels, walls and gardens for the workers to dig and build. Thin chimneys warm by day and cool by night, which drives air round any loop that they're part of. Fresh air grows fungus, fungus feeds workers, and more workers build higher. Six goals lead up to a mound of 9 m.
+A game about a termite mound, seen in cutaway. You begin with one stuffy chamber, and draw tunnels, walls and gardens for the workers to dig and build. Thin chimneys warm by day and cool by night, which drives air round any loop that they're part of. Fresh air grows fungus, fungus feeds workers, and more workers build higher. Every third day a storm tests it. Seven goals lead up to a mound of 9 m that can weather one.
 
 It's written in Stet, whose pages are experimental. It has only been tried in Chromium.
 
@@ -29,6 +29,34 @@ A dead end is a part of the mound that has **one way in, one tile wide, and no l
 ### What counts as a chimney
 
 A chimney is a tunnel above the ground with sky beside it. A pocket of sky inside the mound is a hole right through it, open in front of the cutaway and behind. So a tunnel beside one is a chimney too.
+
+### Storms
+
+**When.** A storm strikes once, at 15:00 on every third day, and it rains until 21:00. Day 3's comes from the left, day 6's from the right, and so on by turns. Warmth, draft and freshness follow their usual rules throughout.
+
+**What falls.**
+
+- In each row above the ground, the storm strikes only the first built tile from its side. Plans, loose pellets and the heap give no shelter.
+- A struck wall stands. A struck tunnel or garden breaks, unless it's at most 5 m up and has a built wall on one of its four sides. A hole that was filled in under it is such a wall, and soil isn't.
+- All rows are judged together, on the mound as it stands at that moment. Then whatever isn't joined to the ground falls too, even walls. Nothing falls below the ground.
+- A fallen tile's pellets drop straight down, to the first tile that still stands or to the ground, and become spare. Its crop is lost. Workers are unhurt, and keep their loads.
+
+**Repairs.**
+
+- Each fallen tile leaves an ordinary plan to rebuild it, which Erase can cancel and which may be out of reach. If the player had planned another tile there, their plan stays instead. If it was to be taken down, no plan is left.
+- While it rains, nothing is built, changed or taken down above the ground. Every plan there says "Waiting for the rain to stop.", whatever else it lacks.
+- Carrying, planting and work underground go on. Pellets are laid ready at the plans that wait, but if they're scarce, work underground has them first.
+
+**Warning.**
+
+- The next storm's day and side, and how many tiles it would take now, are always by the clock.
+- For the 24 hours before it strikes, exactly those tiles are marked, each with a striped border and a warning triangle.
+- At any time, pointing at such a tile says why it would fall: no wall beside it, too high to go unsheltered, or held up by a tile that will fall. A struck tile above 5 m is said to be too high, with or without a wall.
+- From the strike until midnight, the page says how many tiles fell, or that the mound held. That report isn't saved, so only the tab that ran the storm has it.
+
+**The seventh goal** is met when, with the other six already met, a storm takes nothing from a mound that has a draft at 9 m as it strikes.
+
+**Saves.** Storms follow the colony's clock, so pausing holds them. The colony is saved as a storm strikes, and no reload, change of speed or second tab skips one or makes it strike twice. A save that's past a storm's 15:00 isn't struck by it, even if it was made before there were storms. The grown mound has storms too. Left alone, it loses something in each, and rebuilds it all before the next.
 
 ### When pellets are scarce
 
