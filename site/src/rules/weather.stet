@@ -1,4 +1,4 @@
-// The time of day, and what it does to a chimney. The sun rises on the left.
+// The time of day, what it does to a chimney, and when the storms come. The sun rises on the left.
 import math { pi }
 import ./earth { Tile }
 import ./grid { Cell, Side, is_underground, level_of, neighbor }
@@ -10,6 +10,11 @@ pub const soil_temperature = 27.0
 const daily_swing = 7.0
 const direct_sun = 4.0
 const night_wind_chill = 3.5
+
+const days_between_storms = 3
+const storm_hour = 15
+pub const hours_of_rain = 6
+const hours_of_warning = 24
 
 // Hours are counted from the midnight before the colony's first day.
 pub data Weather { hours: F64 }
@@ -26,6 +31,37 @@ pub fn Weather.sun_angle(self) -> F64 { (@hour() - 6.0) / 12.0 * pi }
 
 // This is 1 for most of the day, and -1 for most of the night.
 pub fn Weather.daylight(self) -> F64 { (2.2 * @sun_angle().sin()).clamp(-1.0, 1.0) }
+
+// Storms are numbered from 1.
+pub data Storm { number: Int }
+
+pub fn Storm.day(self) -> Int { @number * days_between_storms }
+
+pub fn Storm.side(self) -> Side {
+  if @number % 2 == 0 { :right } else { :left }
+}
+
+pub fn Storm.previous(self) -> Storm { Storm { number: @number - 1 } }
+
+// When it strikes, by the colony's clock.
+pub fn Storm.hours(self) -> Int { (@day() - 1) * 24 + storm_hour }
+
+// Storms go by whole hours, so that no rounding can set them apart from the time that's shown.
+fn Weather.whole_hours(self) -> Int { @hours.floor().to_int_clamped() }
+
+// On the stroke of 15:00, that day's storm has already struck.
+pub fn Weather.next_storm(self) -> Storm {
+  since_first = @whole_hours() - Storm { number: 1 }.hours()
+  Storm { number: since_first.floor_div(24 * days_between_storms) + 2 }
+}
+
+pub fn Weather.is_storm_near(self) -> Bool {
+  @next_storm().hours() - @whole_hours() <= hours_of_warning
+}
+
+pub fn Weather.is_raining(self) -> Bool {
+  @whole_hours() - @next_storm().previous().hours() < hours_of_rain
+}
 
 // How a tunnel meets the open air. Only a tunnel is thin enough to, and then it's a chimney.
 pub data Exposure { faces: Int = 0, sees_dawn: Bool = false, sees_dusk: Bool = false }
