@@ -7,17 +7,12 @@ import ./holdups { standstill }
 import ./mounds
 import ./saved { Saved }
 import ./scribbling { scribble }
+import ./watching { ledger }
 
 const seconds_in_a_day = 48
 
 fn surface(from: Int, to: Int) -> List<Cell> {
   List.filled_by(to - from + 1, i => spot(from + i, 1))
-}
-
-// These are the pellets that are dug, built in, carried and spare.
-fn ledger(colony: Colony) -> List<Int> {
-  counts = colony.works.earth.ledger()
-  [counts.dug, counts.built, counts.carried, counts.spare]
 }
 
 fn expect_rest(edit colony: Colony, seconds: Int) {
@@ -99,6 +94,12 @@ fn expect_work_to_be_done(edit colony: Colony) {
     if tile == :sky or not colony.works.is_workable(cell, colony.reach()) { continue }
     earth = colony.works.earth
     expect earth.ledger().spare < cost(tile, cell) - cost(earth.tiles[cell], cell)
+  }
+
+  // A storm would break into their rest, so they first have to see to its repairs too.
+  if colony.weather.is_storm_near() {
+    while colony.weather.is_storm_near() { colony.advance(0.5) }
+    return expect_work_to_be_done(edit colony)
   }
 
   // This gives them time to clear away what's left.

@@ -4,11 +4,12 @@ import ./air { Air }
 import ./blueprint { heap_cell }
 import ./breaths { Breaths }
 import ./chores { may_take_from, survey }
+import ./damage { Weakness, losses }
 import ./earth { Earth, Pellet, Tile }
 import ./gardens { Gardens }
 import ./grid { Cell, Side, cell_count, level_of, sky_rows }
 import ./maze { is_open }
-import ./weather { Weather }
+import ./weather { Storm, Weather }
 import ./worker { Worker }
 import ./works { Works, is_habitable, queen_cell }
 
@@ -27,6 +28,9 @@ const seconds_to_starve = 6.0
 const queen_breath = 0.05
 const garden_breath = 0.07
 
+// What a storm did.
+pub data Strike { storm: Storm, fallen: List<Cell> }
+
 pub type Colony {
   pub readonly works: Works,
   pub readonly air: Air,
@@ -35,6 +39,8 @@ pub type Colony {
   pub readonly breaths: Breaths = Breaths {},
   pub readonly goals_met: Int,
   pub readonly weather: Weather,
+  // This isn't saved. The clock alone says which storms are over.
+  pub readonly last_strike: Strike? = none,
   // How long there has been food to spare, or if it's negative, how long it has been short.
   seconds_of_plenty: F64 = 0.0,
   rng: Rng,
@@ -135,13 +141,39 @@ pub fn Colony.height(self) -> Int {
   max(level_of(top), 0)
 }
 
+// The tiles that the next storm would take, if it struck now.
+pub fn Colony.at_risk(self) -> Map<Cell, Weakness> {
+  losses(@works.earth.tiles, @weather.next_storm().side())
+}
+
 pub fn Colony.advance(edit self, seconds: F64) {
   // Crops only come from a step's workers, so none can go round the claims on a step.
   claim never uses Gardens.new
   claim never uses Gardens.plant except [Colony.step]
 
   steps = (seconds / longest_step).ceil().to_int() else panic("a time is finite")
-  for _ in 0..steps { @step(seconds / F64(steps)) }
+  for _ in 0..steps {
+    @pass_time(seconds / F64(steps))
+    @step(seconds / F64(steps))
+  }
+}
+
+// Moves the clock on. Nothing else does, so no storm can be passed by.
+pub fn Colony.pass_time(edit self, seconds: F64) {
+  later = @weather.after(seconds)
+  if later.next_storm() != @weather.next_storm() { @strike() }
+  @weather = later
+}
+
+fn Colony.strike(edit self) {
+  fallen = @at_risk().keys()
+  @last_strike = Strike { storm: @weather.next_storm(), fallen }
+  @works.knock_down(fallen)
+  @gardens.clear_lost_crops(@works.earth.tiles)
+  @air.fit_to(@works.earth.tiles)
+
+  // A half-built tile may have lost its footing.
+  @let_pellets_fall()
 }
 
 fn Colony.step(edit self, seconds: F64) {
@@ -158,7 +190,7 @@ fn Colony.step(edit self, seconds: F64) {
   @feed(seconds)
 }
 
-// Moves on everything but the workers.
+// Moves on the air and the gardens.
 pub fn Colony.breathe(edit self, seconds: F64) {
   claim identical(@works, old @works)
   claim every cell: Cell {
@@ -166,7 +198,6 @@ pub fn Colony.breathe(edit self, seconds: F64) {
       == ((old @gardens).crops.has(cell) and @works.earth.tiles[cell] == :garden)
   }
 
-  @weather = @weather.after(seconds)
   @air.breathe(queen_cell, queen_breath * seconds)
   for cell, _ in @gardens.crops { @air.breathe(cell, garden_breath * seconds) }
   @air.advance(seconds, @weather)

@@ -75,12 +75,17 @@ pub fn Gardens.plant(edit self, cell: Cell, tiles: [Tile], freshness: [F64]) -> 
   true
 }
 
+// A crop goes with its chamber.
+pub fn Gardens.clear_lost_crops(edit self, tiles: [Tile]) {
+  @crops.retain((cell, _) => tiles[cell] == :garden)
+}
+
 pub fn Gardens.grow(edit self, seconds: F64, tiles: [Tile], freshness: [F64]) {
   claim every cell: Cell {
     @crops.has(cell) == ((old @crops).has(cell) and tiles.get(cell) == :garden)
   }
 
-  @crops.retain((cell, _) => tiles[cell] == :garden)
+  @clear_lost_crops(tiles)
   for cell, edit health in @crops {
     limit = ((freshness[cell] - stale_air) / (good_air - stale_air)).clamp(0.0, 1.0)
     health += (limit - health) * min(seconds / seconds_to_grow, 1.0)

@@ -79,7 +79,11 @@ pub fn grown() -> Colony {
   chambers = blueprint.read_drawing(old_mound).filter(((_, tile)) => tile == :garden)
   crops = Map.of(chambers, ((cell, _)) => (cell, 0.5))
   var colony = Colony(blueprint.build(old_mound), worker_count: old_mound_workers, crops: crops)
-  for _ in 0..260 { colony.breathe(0.2) }
+  for _ in 0..260 {
+    colony.pass_time(0.2)
+    colony.breathe(0.2)
+  }
+
   colony.plan_drawing(new_turret)
   colony
 }

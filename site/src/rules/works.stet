@@ -159,7 +159,23 @@ pub fn Works.let_fall(edit self, cell: Cell, reach: Int) {
   claim @earth.carries_same_as(old @earth) and @earth.tiles == old @earth.tiles
   claim identical(@plans, old @plans)
 
-  if @is_walkable(cell) or (@plans.has(cell) and @is_workable(cell, reach)) { return }
+  if not (@plans.has(cell) and @is_workable(cell, reach)) { @drop_pellets(cell) }
+}
+
+fn Works.drop_pellets(edit self, cell: Cell) {
+  if @is_walkable(cell) { return }
   landing = @landing(cell)
   while @earth.pick_up(cell) is some(pellet) { @earth.put_down(pellet, landing) }
+}
+
+// Brings down some tiles, and leaves a plan for whatever each was going to be.
+pub fn Works.knock_down(edit self, cells: [Cell]) {
+  for cell in cells {
+    target = @target(cell)
+    if not @earth.shape(cell, :sky) { panic("only a tile above the ground falls") }
+    if target == :sky { _ = @plans.swap_remove(cell) } else { @plans[cell] = target }
+  }
+
+  // The tiles all go first, so that none catches a pellet on its own way down.
+  for cell in cells { @drop_pellets(cell) }
 }
