@@ -1,7 +1,7 @@
 // A list of the work that's waiting, from which free workers take their jobs.
 import ./blueprint { heap_cell }
 import ./grid { Cell, cell_count, flood, level_of }
-import ./works { Works }
+import ./works { Works, is_rained_off }
 
 pub type Job = rest | finish(Cell) | fetch(Cell) | deliver(Cell) | plant(Cell)
 
@@ -17,13 +17,13 @@ pub data Chores {
   demand: Int = 0,
 }
 
-pub fn survey(works: Works, reach: Int, to_plant: Cell?) -> Chores {
+pub fn survey(works: Works, reach: Int, is_raining: Bool, to_plant: Cell?) -> Chores {
   var chores = Chores { to_plant }
   for cell, _ in works.plans {
     is_workable = works.is_workable(cell, reach)
     if is_workable or level_of(cell) <= reach { chores.demand += works.shortfall(cell) }
     if is_workable and works.shortfall(cell) > 0 { chores.to_supply.add(cell) }
-    if works.is_ready(cell, reach) { chores.to_finish.add(cell) }
+    if works.is_ready(cell, reach, is_raining) { chores.to_finish.add(cell) }
   }
 
   for cell in 0..cell_count {
@@ -42,17 +42,30 @@ pub fn survey(works: Works, reach: Int, to_plant: Cell?) -> Chores {
   chores.spare.retain((cell, _) => within_walk.has(cell))
 
   // Until the digging and taking down are over, there may be more pellets to come.
-  if not chores.to_finish.has_any(within_walk) { chores.ration(works) }
+  if chores.to_finish.has_any(within_walk) { return chores }
+
+  // A site that only waits for the rain to stop may yet have to give up its pellets.
+  sites = works.plans.keys().filter(cell => {
+    chores.to_supply.has(cell)
+      or (within_walk.has(cell)
+        and works.price(cell) > 0
+        and works.is_ready(cell, reach, is_raining: false))
+  })
+
+  chores.ration(
+    works,
+    sites.sorted_by(site => (is_rained_off(site, is_raining), works.shortfall(site))),
+  )
   chores
 }
 
 // Keeps only as many sites as the pellets can finish, and frees those that lie at the others. The
-// sites that lack least come first, so carrying pellets to them never changes the choice.
-fn Chores.ration(edit self, works: Works) {
-  sites = @to_supply.keys().sorted_by(site => works.shortfall(site))
+// sites that are out of the rain come first, and then those that lack least, so carrying pellets to
+// them never changes the choice.
+fn Chores.ration(edit self, works: Works, sites: [Cell]) {
   var pellets = works.earth.ledger().carried
     + @spare.values().sum()
-    + sites.sum(site => works.earth.loose(site))
+    + sites.sum(site => works.earth.loose(site) - works.spare(site))
   for site in sites {
     if works.price(site) <= pellets {
       pellets -= works.price(site)
@@ -66,8 +79,8 @@ fn Chores.ration(edit self, works: Works) {
 }
 
 // Whether a worker who has come to a cell for a pellet may still take one.
-pub fn may_take_from(works: Works, cell: Cell, reach: Int) -> Bool {
-  works.spare(cell) > 0 or survey(works, reach, none).spare.has(cell)
+pub fn may_take_from(works: Works, cell: Cell, reach: Int, is_raining: Bool) -> Bool {
+  works.spare(cell) > 0 or survey(works, reach, is_raining, none).spare.has(cell)
 }
 
 // Crosses off a job that a worker has taken.

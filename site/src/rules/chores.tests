@@ -85,7 +85,7 @@ test "walls go up as fast as the pellets for them are dug" {
 // Lets the workers do all that they will, and checks by the ledger that they couldn't do more.
 fn expect_work_to_be_done(edit colony: Colony) {
   last_day = colony.weather.day() + 3
-  while not colony.works.plans.is_empty() and standstill(colony) is none {
+  while not colony.works.plans.is_empty() and standstill(colony) is none | some(:rain) {
     colony.advance(0.5)
     expect colony.weather.day() <= last_day
   }

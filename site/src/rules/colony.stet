@@ -208,7 +208,7 @@ pub fn Colony.breathe(edit self, seconds: F64) {
 fn Colony.work(edit self, seconds: F64) {
   claim @works.follows_plans_of(old @works, old @reach())
 
-  reach = @reach()
+  (reach, is_raining) = (@reach(), @weather.is_raining())
   for i in 0..@workers.size {
     invariant are_loads_held(@workers, @works.earth)
     invariant planted_freshest_first(@works, @gardens, old self)
@@ -216,7 +216,7 @@ fn Colony.work(edit self, seconds: F64) {
 
     @workers[i].advance(seconds, @works)
     if @workers[i].is_done() {
-      complete_job(edit @workers[i], edit @works, edit @gardens, @air.freshness, reach)
+      complete_job(edit @workers[i], edit @works, edit @gardens, @air.freshness, reach, is_raining)
     }
   }
 
@@ -230,6 +230,7 @@ fn complete_job(
   edit gardens: Gardens,
   freshness: [F64],
   reach: Int,
+  is_raining: Bool,
 ) {
   proved require works.is_sound() and freshness.size == cell_count
   claim works.is_sound() and works.follows_plans_of(old works, reach)
@@ -250,16 +251,16 @@ fn complete_job(
 
   match worker.job {
     :rest => {}
-    :finish(cell) => works.finish(cell, reach)
+    :finish(cell) => works.finish(cell, reach, is_raining)
     :plant(cell) => _ = gardens.plant(cell, works.earth.tiles, freshness)
-    :fetch(cell) => if worker.load is none and may_take_from(works, cell, reach) {
+    :fetch(cell) => if worker.load is none and may_take_from(works, cell, reach, is_raining) {
       worker.load = works.earth.pick_up(cell)
     }
     :deliver(cell) => {
       if cell != heap_cell and works.shortfall(cell) == 0 { return }
       pellet = worker.load.take() else panic("only a worker with a load delivers")
       works.earth.put_down(pellet, cell)
-      works.finish(cell, reach)
+      works.finish(cell, reach, is_raining)
     }
   }
 }
@@ -274,7 +275,8 @@ fn Colony.let_pellets_fall(edit self) {
 }
 
 fn Colony.hand_out_jobs(edit self) {
-  var chores = survey(@works, @reach(), @gardens.freshest_empty(@works.earth.tiles, @air.freshness))
+  to_plant = @gardens.freshest_empty(@works.earth.tiles, @air.freshness)
+  var chores = survey(@works, @reach(), @weather.is_raining(), to_plant)
   for worker in @workers {
     if not worker.is_done() { chores.cross_off(worker.job) }
   }

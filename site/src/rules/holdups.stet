@@ -2,9 +2,10 @@
 import ./colony { Colony }
 import ./earth { cost }
 import ./grid { Cell, flood, level_of, neighbors, sky_rows }
-import ./works { Works }
+import ./works { Works, is_rained_off }
 
 pub table Holdup | advice: Str {
+  rain           | "Waiting for the rain to stop."
   no_pellets     | "Out of pellets. Dig more tunnels or gardens below the ground."
   too_high       | "The plan is above the workers' reach. Air more gardens to feed more of them."
   cut_off        | "The workers can't get to the plan. Join it to the nest or the surface."
@@ -21,6 +22,7 @@ spec fn ledger_falls_short(works: Works, cell: Cell) -> Bool {
 // What the player has to do about a plan. There's nothing, if it's only waiting for other plans.
 pub fn holdup_at(colony: Colony, cell: Cell) -> Holdup? {
   claim if result == :no_pellets { ledger_falls_short(colony.works, cell) }
+  claim (result == :rain) == (colony.weather.is_raining() and level_of(cell) >= 1)
 
   (works, pellets) = (colony.works, colony.works.earth.ledger().unbuilt())
   match try site_holdup(colony, cell, pellets) {
@@ -50,6 +52,7 @@ fn holds_up_a_kept_tile(works: Works, cell: Cell) -> Bool {
 
 // Why a plan can't be worked on at this moment.
 fn site_holdup(colony: Colony, cell: Cell, pellets: Int) -> Holdup? {
+  if is_rained_off(cell, colony.weather.is_raining()) { return :rain }
   (works, reach) = (colony.works, colony.reach())
   if not works.is_workable(cell, reach) {
     return if level_of(cell) > reach { :too_high } else { :cut_off }
@@ -65,10 +68,12 @@ fn shortage(works: Works, cell: Cell, pellets: Int) -> Holdup? {
 
 // If every plan is held up, gives the reason that comes first in the table.
 pub fn standstill(colony: Colony) -> Holdup? {
-  // Work is never said to have stopped while there are pellets for a site that's open.
+  // Work is never said to have stopped while there are pellets for a site that's open, unless
+  // it's put down to the rain, and that site is out in it.
+  claim if result == :rain { colony.weather.is_raining() }
   claim result is none or every cell, _ in colony.works.plans {
     if colony.works.is_workable(cell, colony.reach()) and colony.works.shortfall(cell) > 0 {
-      ledger_falls_short(colony.works, cell)
+      ledger_falls_short(colony.works, cell) or (result == :rain and level_of(cell) >= 1)
     }
   }
 

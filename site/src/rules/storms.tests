@@ -4,8 +4,9 @@ import ./blueprint
 import ./colony { Colony }
 import ./earth { Tile }
 import ./grid { Cell, Side, cell_count, is_underground, spot }
-import ./holdups { holdup_at }
+import ./holdups { holdup_at, standstill }
 import ./mounds
+import ./readings { Reading, read_cell }
 import ./scribbling { scribble }
 import ./watching { hours_at, ledger, run_until }
 
@@ -44,7 +45,9 @@ fn with_first_loop() -> Colony {
 test "the first loop loses a top corner to each storm, and draws again once it's rebuilt" {
   var colony = with_first_loop()
   expect weather_storm(edit colony, 3) == [corner]
-  expect colony.works.plans.get(corner) == :tunnel
+  run_until(edit colony, 3, 20.0)
+  expect read_cell(colony, corner)
+    == Reading { title: "Planned tunnel", facts: ["Waiting for the rain to stop."] }
   expect not has_draft(colony) and ledger(colony) == [36, 34, 0, 2]
   run_until(edit colony, 4, 12.0)
   expect colony.works.plans.is_empty() and has_draft(colony)
@@ -89,6 +92,7 @@ test "a post whose foot breaks falls whole, and the one in the lee stands" {
   expect ledger(colony) == [32, 32, 0, 0]
   expect weather_storm(edit colony, 3) == post(-4)
   expect colony.works.earth.piles[spot(-4, 1)] == 7
+  run_until(edit colony, 3, 20.0)
   expect ledger(colony) == [32, 25, 0, 7]
   run_until(edit colony, 5, 12.0)
   expect ledger(colony) == [32, 32, 0, 0]
@@ -101,6 +105,7 @@ test "the heap gives a garden no shelter, but another garden does" {
   run_until(edit colony, 2, 12.0)
   expect colony.gardens.crops.size == 4 and ledger(colony) == [28, 24, 0, 4]
   expect weather_storm(edit colony, 3) == [spot(-5, 1)]
+  run_until(edit colony, 3, 20.0)
   expect colony.gardens.crops.size == 3 and ledger(colony) == [28, 21, 0, 7]
   run_until(edit colony, 4, 12.0)
   expect colony.gardens.crops.size == 4
@@ -118,7 +123,8 @@ test "a turret loses its side above 5 m, where ten workers can't rebuild it" {
   fallen = weather_storm(edit colony, 6)
   expect fallen == [spot(7, 12), spot(7, 11)]
   expect colony.works.earth.loose(spot(7, 10)) == 4
-  run_until(edit colony, 7, 12.0)
+  for cell in fallen { expect holdup_at(colony, cell) == :rain }
+  run_until(edit colony, 6, 21.01)
   for cell in fallen { expect holdup_at(colony, cell) == :too_high }
 }
 
@@ -147,4 +153,31 @@ test "a storm in the midst of any work loses no pellet or worker, and leaves not
     expect not is_underground(cell) and not colony.gardens.crops.has(cell)
     expect Side.all.all(side => colony.air.flow(cell, side) == 0)
   }
+}
+
+test "rain stops all building above the ground, but not carrying, planting or work below" {
+  var colony = founders_under("#g#", hours_at(3, 15.0))
+  above = [spot(-3, 1), spot(-1, 1), spot(1, 1)]
+  for i, tile in [Tile.wall, :tunnel, :sky] { colony.draw([above[i]], tile) }
+  colony.draw([spot(3, 0)], :tunnel)
+  expect standstill(colony) is none
+
+  run_until(edit colony, 3, 20.99)
+  expect colony.works.plans.keys().sorted() == above and standstill(colony) == :rain
+  expect colony.gardens.crops.size == 1 and colony.works.earth.loose(above[0]) == 3
+  run_until(edit colony, 4, 0.0)
+  expect colony.works.plans.is_empty()
+}
+
+test "pellets that are laid ready in the rain give way to work below, if they're the last" {
+  // Three holes give twelve pellets, and three walls leave just enough for one more.
+  var colony = Colony(blueprint.build("###\n---\n.o.\n.o.\n.o."), hours: hours_at(3, 15.0))
+  (above, below) = (spot(-2, 1), spot(0, 0))
+  colony.draw([above], :wall)
+  run_until(edit colony, 3, 18.0)
+  expect colony.works.earth.loose(above) == 3
+
+  colony.draw([below], :wall)
+  run_until(edit colony, 3, 20.99)
+  expect colony.works.earth.tiles[below] == :wall
 }

@@ -130,19 +130,25 @@ fn Works.is_grounded(self, start: Cell, without: Cell) -> Bool {
   false
 }
 
+// Rain stops the work above the ground.
+pub fn is_rained_off(cell: Cell, is_raining: Bool) -> Bool {
+  is_raining and not is_underground(cell)
+}
+
 // Whether a plan lacks nothing but a worker to finish it.
-pub fn Works.is_ready(self, cell: Cell, reach: Int) -> Bool {
+pub fn Works.is_ready(self, cell: Cell, reach: Int, is_raining: Bool) -> Bool {
   tile = @plans.get(cell) else return false
+  if is_rained_off(cell, is_raining) { return false }
   if @shortfall(cell) > 0 or not @is_workable(cell, reach) { return false }
   tile != :sky or not @holds_something_up(cell)
 }
 
 // Carries out a cell's plan, if that's ready.
-pub fn Works.finish(edit self, cell: Cell, reach: Int) {
+pub fn Works.finish(edit self, cell: Cell, reach: Int, is_raining: Bool) {
   claim if old @is_sound() { @is_sound() and @follows_plans_of(old self, reach) }
   claim @earth.carries_same_as(old @earth)
 
-  if not @is_ready(cell, reach) { return }
+  if not @is_ready(cell, reach, is_raining) { return }
   tile = @target(cell)
   @earth.dig(cell)
   if @earth.shape(cell, tile) { _ = @plans.swap_remove(cell) }

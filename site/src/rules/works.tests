@@ -35,10 +35,10 @@ test "a tile comes down only after what it holds up, and its pellets fall" {
   (post, arm) = (spot(0, 2), spot(1, 2))
   var works = gallows()
   works.erase([post, arm])
-  works.finish(post, 9)
+  works.finish(post, 9, is_raining: false)
   expect works.earth.tiles[post] == :wall
-  works.finish(arm, 9)
-  works.finish(post, 9)
+  works.finish(arm, 9, is_raining: false)
+  works.finish(post, 9, is_raining: false)
   expect works.earth.tiles[post] == :sky and works.plans.is_empty()
 
   works.let_fall(arm, 9)
