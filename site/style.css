@@ -32,4 +32,7 @@ main {
     grid-template: "stage" max(18rem, min(58svh, 120vw)) "caption" "tools" "panel" / minmax(0, 1fr);
     height: auto;
   }
+
+  /* At the top, they'd cover the forecast. */
+  .toasts { --toasts-inset: auto auto 0.6rem 0.6rem }
 }

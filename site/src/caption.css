@@ -12,3 +12,8 @@
 }
 
 b { color: var(--cream) }
+
+/* A held-up plan on a tile that would fall takes three lines here. */
+@media (max-width: 880px) {
+  .caption { height: 3rem; font-size: 0.78rem }
+}

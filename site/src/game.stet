@@ -24,6 +24,8 @@ pub var wisps = Wisps()
 pub var is_paused = false
 pub var is_fast = false
 
+pub live at_risk = @colony.at_risk()
+
 // While the player visits the grown mound, any colony that they've played in this tab waits here.
 pub var is_visiting = saved_colony() is none
 var home: Colony? = none

@@ -1,6 +1,6 @@
 import json
-import test_tabs { BrowserTab, becomes_true, css, open_blank_tab, open_tab, wait }
-import ./playing { draw, figures, ledger, names_at, new_colony, time_shown }
+import test_tabs { BrowserTab, becomes_true, css, open_tab, wait }
+import ./playing { draw, figures, ledger, names_at, new_colony, open_with, time_shown }
 import ./rules/blueprint { heap_cell }
 import ./rules/grid { spot }
 
@@ -171,15 +171,6 @@ fn cut_off_save() -> Text { good_save().first_bytes(good_save().size / 2) }
 
 // The top wall's pellets have been moved to the heap.
 fn refused_save() -> Text { good_save().replace(",{spot(0, 2)}]", ",{heap_cell}]") }
-
-fn open_with(text: Str) -> BrowserTab {
-  tab = open_blank_tab()
-  tab.store(:local, "colony", text)
-  tab.visit("/")
-  tab.resize(900, 600)
-  tab.set_frame_rate(4)
-  tab
-}
 
 test "a save that can't be opened is reported, and outlasts all but agreeing to replace it" {
   set_time_limit(120s)

@@ -1,5 +1,13 @@
 // Steps that the page tests share.
-import test_tabs { BrowserTab, TestColor, css, open_tab, wait }
+import json
+import test_tabs { BrowserTab, TestColor, css, open_blank_tab, open_tab, wait }
+import ./paint/camera { framing }
+import ./paint/shapes { Point, center_of, point }
+import ./rules/colony { Colony }
+import ./rules/grid { spot }
+import ./rules/mounds
+import ./rules/saved { Saved }
+import ./rules/watching { hours_at }
 
 pub fn picture() -> Text { css("canvas") }
 
@@ -11,6 +19,30 @@ pub fn new_colony() -> BrowserTab {
   tab.click("Start your own colony")
   wait(500ms)
   tab
+}
+
+// Opens the page on some saved text.
+pub fn open_with(text: Str) -> BrowserTab {
+  tab = open_blank_tab()
+  tab.store(:local, "colony", text)
+  tab.visit("/")
+  tab.resize(900, 600)
+  tab.set_frame_rate(4)
+  tab
+}
+
+// The save of a colony, with its clock set to another time.
+pub fn save_at(colony: Colony, day: Int, hour: F64) -> Text {
+  text = json.encode(Saved.of(colony))
+  text.replace(`"hours":` + json.encode(colony.weather.hours), `"hours":` + json.encode(hours_at(day, hour)))
+}
+
+// A new colony that has had a day to build a drawing.
+pub fn having_built(drawing: Str) -> Colony {
+  var colony = mounds.founding()
+  colony.plan_drawing(drawing)
+  colony.advance(48.0)
+  colony
 }
 
 // Where a cell is on the canvas. The first view fits 15 cells by 13, and is centered on the cell
@@ -47,6 +79,19 @@ pub fn caption_at(tab: BrowserTab, across: Int, level: Int) -> Text {
   tab.texts(css(".caption")).join("")
 }
 
+// Where a point is on the canvas, once the camera has framed a colony.
+pub fn pixel_in(tab: BrowserTab, colony: Colony, at: Point) -> Point {
+  box = tab.bounding_box(picture())
+  camera = framing(colony, none, point(box.width, box.height))
+  (at - camera.top_left()) * camera.scale
+}
+
+pub fn caption_in(tab: BrowserTab, colony: Colony, across: Int, level: Int) -> Text {
+  pixel = pixel_in(tab, colony, center_of(spot(across, level)))
+  tab.point_at(picture(), pixel.x, pixel.y)
+  tab.texts(css(".caption")).join("")
+}
+
 // The first part of the caption for each of some cells.
 pub fn names_at(tab: BrowserTab, cells: [(Int, Int)]) -> List<Text> {
   cells.map(((across, level)) => "{caption_at(tab, across, level).cut_text(" · ").0}")
@@ -70,3 +115,5 @@ pub fn ledger(tab: BrowserTab) -> List<Int> {
 }
 
 pub fn time_shown(tab: BrowserTab) -> Text { tab.texts(css(".clock span")).join("") }
+
+pub fn forecast(tab: BrowserTab) -> Text { tab.texts(css(".forecast")).join("") }

@@ -13,6 +13,15 @@ import ./works { queen_cell }
 pub data Reading { title: Text, facts: List<Text> }
 
 pub fn read_cell(colony: Colony, cell: Cell) -> Reading {
+  var reading = read_contents(colony, cell)
+  if colony.at_risk().get(cell) is some(weakness) {
+    reading.facts.push("the storm would take it: {weakness.reason}")
+  }
+
+  reading
+}
+
+fn read_contents(colony: Colony, cell: Cell) -> Reading {
   earth = colony.works.earth
   if colony.works.plans.get(cell) is some(tile) {
     title = if tile == :sky { "To be taken down" } else { "Planned {tile.name}" }

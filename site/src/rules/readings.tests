@@ -18,3 +18,17 @@ test "a chamber reads as empty until it's planted" {
   colony.advance(10.0)
   expect read_cell(colony, spot(1, -2)).title == "Garden"
 }
+
+test "a tile that the next storm would take says why, days ahead, and under a plan too" {
+  var colony = mounds.founding()
+  colony.plan_drawing("#........\no........\no........\n-")
+  colony.advance(20.0)
+  colony.draw([spot(-4, 1)], :wall)
+  expect read_cell(colony, spot(-4, 1)).facts
+    == ["The workers will see to it.", "the storm would take it: no wall beside it"]
+  expect read_cell(colony, spot(-4, 3)).facts[1]
+    == "the storm would take it: held up by a tile that will fall"
+  expect read_cell(colony, spot(-1, 1)).facts.size == 1
+  expect read_cell(mounds.grown(), spot(0, 15)).facts[3]
+    == "the storm would take it: too high to go unsheltered"
+}
