@@ -62,6 +62,7 @@ pub fn toggle_fast() { @is_fast = not @is_fast }
 
 pub fn advance(seconds: F64) {
   if @is_paused { return }
+  storm = @colony.weather.next_storm()
   @colony.advance(if @is_fast { 3.0 * seconds } else { seconds })
 
   // The wisps keep their own pace, since they'd be a blur at triple speed.
@@ -70,7 +71,10 @@ pub fn advance(seconds: F64) {
 
   check_goal()
   @unsaved_seconds += seconds
-  if @unsaved_seconds > seconds_between_saves { save() }
+
+  // From an older save, a second tab would meet the same storm again.
+  has_struck = @colony.weather.next_storm() != storm
+  if has_struck or @unsaved_seconds > seconds_between_saves { save() }
 }
 
 fn check_goal() {

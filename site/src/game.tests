@@ -1,6 +1,9 @@
 import json
 import test_tabs { BrowserTab, becomes_true, css, open_tab, wait }
-import ./playing { draw, figures, ledger, names_at, new_colony, open_with, time_shown }
+import ./playing {
+  caption_in, draw, figures, forecast, having_built, ledger, names_at, new_colony, open_with,
+  report, save_at, time_shown,
+}
 import ./rules/blueprint { heap_cell }
 import ./rules/grid { spot }
 
@@ -259,4 +262,52 @@ test "a first visit has no notice and no question" {
   expect not tab.is_visible(notice)
   tab.click("Start your own colony")
   expect ledger(tab) == [28, 18, 0, 10] and not tab.is_visible(question)
+}
+
+// Day 3's storm takes the outer garden. If it struck twice, it would take the inner one too.
+fn two_gardens() -> Colony { having_built("gg.........\n-") }
+
+fn expect_one_strike(tab: BrowserTab) {
+  framed = two_gardens()
+  expect figures(tab)[2] == "3" and ledger(tab)[..2] == [28, 21]
+  expect caption_in(tab, framed, -5, 1) == "Planned garden · Waiting for the rain to stop."
+  expect caption_in(tab, framed, -4, 1).starts_with("Garden")
+  expect forecast(tab) == "Day 6's storm, from the right, would take 0 tiles"
+}
+
+test "a storm strikes once, through reloads, a pause and a change of speed" {
+  set_time_limit(120s)
+  tab = open_with(save_at(two_gardens(), 3, 13.9))
+  wait(1s)
+  tab.reload()
+  tab.click("Pause")
+  wait(3s)
+  expect time_shown(tab) == "Day 3, 14:00" and ledger(tab) == [28, 24, 0, 4] and report(tab) == ""
+  tab.click("Pause")
+  tab.click("Triple speed")
+  wait(1500ms)
+  expect time_shown(tab) == "Day 3, 16:00" and report(tab) == "The storm struck, and 1 tile fell."
+  tab.reload()
+  wait(1s)
+  expect_one_strike(tab)
+}
+
+test "a save that's past a storm's 15:00 opens in the rain, and isn't struck" {
+  tab = open_with(save_at(two_gardens(), 3, each(15.0, 16.0)))
+  wait(1s)
+  expect figures(tab)[2] == "4" and ledger(tab) == [28, 24, 0, 4] and report(tab) == ""
+  draw(tab, [(4, 1)])
+  expect tab.is_visible("Waiting for the rain to stop.")
+}
+
+test "a second tab doesn't meet the storm again, whether it opens just before or just after" {
+  set_time_limit(120s)
+  first = open_with(save_at(two_gardens(), 3, 14.3))
+  wait(750ms)
+  early: BrowserTab? = if each(true, false) { open_second_tab() } else { none }
+  expect becomes_true(2s, () => report(first) != "")
+  second = early else open_second_tab()
+  wait(2s)
+  expect report(second) == ""
+  expect_one_strike(second)
 }

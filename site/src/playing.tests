@@ -117,3 +117,4 @@ pub fn ledger(tab: BrowserTab) -> List<Int> {
 pub fn time_shown(tab: BrowserTab) -> Text { tab.texts(css(".clock span")).join("") }
 
 pub fn forecast(tab: BrowserTab) -> Text { tab.texts(css(".forecast")).join("") }
+pub fn report(tab: BrowserTab) -> Text { tab.texts(css(".report p")).join("") }

@@ -11,15 +11,16 @@ canvas {
   user-select: none;
 }
 
-.standstill {
+.notices {
   position: absolute;
   inset: auto 0.75rem 0.6rem;
-  display: flex;
-  justify-content: center;
+  display: grid;
+  justify-items: center;
   pointer-events: none;
 }
 
-.standstill p {
+.notices p {
+  margin-top: 0.3rem;
   padding: 0.35rem 0.9rem;
   border-radius: 1rem;
   background: var(--amber);
@@ -27,3 +28,5 @@ canvas {
   font-size: 0.85rem;
   font-weight: 600;
 }
+
+.report p { background: #cfe2f5 }

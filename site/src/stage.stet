@@ -1,6 +1,7 @@
 // The canvas, and the loop that moves the colony on and paints it.
 import browser
 import ./rules/holdups { standstill }
+import ./rules/readings { read_strike }
 import ./brush
 import ./game
 import ./paint/camera { Camera, framing }
@@ -50,6 +51,7 @@ fn paint_marks(pen: Pen) {
 
 pub view Stage() {
   live holdup = standstill(game.colony)
+  live report = read_strike(game.colony)
 
   <div class="stage">
     <canvas
@@ -64,8 +66,13 @@ pub view Stage() {
       on.pointerleave={brush.leave(event)}
       on.keydown={brush.press_key(event)}
     ></canvas>
-    <div class="standstill" role="status">
-      if @holdup is some(reason) { <p>{reason.advice}</p> }
+    <div class="notices">
+      <div class="report" role="status">
+        if @report is some(words) { <p>{words}</p> }
+      </div>
+      <div class="standstill" role="status">
+        if @holdup is some(reason) { <p>{reason.advice}</p> }
+      </div>
     </div>
   </div>
 }

@@ -1,5 +1,8 @@
 import test_tabs { BrowserTab, css, wait }
-import ./playing { caption_at, draw, ledger, new_colony, picture, pixel_of }
+import ./playing {
+  caption_at, draw, ledger, new_colony, open_with, picture, pixel_of, report, save_at,
+}
+import ./rules/mounds
 
 with test_tabs
 
@@ -79,4 +82,14 @@ test "the label of the workers' reach is drawn on top of the fourth level" {
   (below, above) = (pixel_of(tab, 0, 4).1, pixel_of(tab, 0, 5).1)
   blues = [below, (below + above) / 2.0, above].map(y => tab.color_at(picture(), 16.0, y).b)
   expect blues.map(blue => blue < 40) == [false, true, false]
+}
+
+test "the page says that the mound held, until midnight" {
+  set_time_limit(120s)
+  tab = open_with(save_at(mounds.founding(), each(3, 6), 14.5))
+  tab.click("Triple speed")
+  wait(1s)
+  expect report(tab) == "The storm struck, and the mound held."
+  wait(6s)
+  expect report(tab) == ""
 }

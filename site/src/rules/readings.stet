@@ -1,4 +1,4 @@
-// What the page says about a cell, and about the time.
+// What the page says about a cell, a storm and the time.
 import ./air { Air }
 import ./blueprint { heap_cell }
 import ./colony { Colony }
@@ -76,6 +76,14 @@ fn read_draft(air: Air, cell: Cell) -> Text {
   entering = flows.filter(flow => flow < 0).map(flow => "{-flow}").join(" + ")
   leaving = flows.filter(flow => flow > 0).map(flow => "{flow}").join(" + ")
   if entering.is_empty() { "no draft" } else { "draft {entering} in, {leaving} out" }
+}
+
+// What today's storm did, if one has struck.
+pub fn read_strike(colony: Colony) -> Text? {
+  strike = try colony.last_strike
+  if strike.storm.day() != colony.weather.day() { return none }
+  if strike.fallen.is_empty() { return "The storm struck, and the mound held." }
+  "The storm struck, and {strike.fallen.size.with_noun("tile", "tiles")} fell."
 }
 
 pub fn read_clock(weather: Weather) -> Text {
