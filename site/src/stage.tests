@@ -1,7 +1,11 @@
 import test_tabs { BrowserTab, css, wait }
 import ./playing {
-  caption_at, draw, ledger, new_colony, open_with, picture, pixel_of, report, save_at,
+  caption_at, draw, having_built, ledger, new_colony, open_with, picture, pixel_in, pixel_of,
+  report, save_at,
 }
+import ./paint/shapes { corner_of }
+import ./rules/colony { Colony }
+import ./rules/grid { spot }
 import ./rules/mounds
 
 with test_tabs
@@ -92,4 +96,41 @@ test "the page says that the mound held, until midnight" {
   expect report(tab) == "The storm struck, and the mound held."
   wait(6s)
   expect report(tab) == ""
+}
+
+// The cells in and around the first loop that have a yellow triangle.
+fn marked(tab: BrowserTab, colony: Colony) -> List<(Int, Int)> {
+  var found = List<(Int, Int)>()
+  for level in 1..=5 {
+    for across in -2..=3 {
+      pixel = pixel_in(tab, colony, corner_of(spot(across, level)) + point(0.41, 0.38))
+      color = tab.color_at(picture(), pixel.x, pixel.y)
+      if color.r == 0xff and color.g == 0xe1 and color.b == 0x4a { found.push((across, level)) }
+    }
+  }
+
+  found
+}
+
+test "the tile that would fall is marked for just the day before its storm" {
+  set_time_limit(120s)
+  (day, hour, is_marked) =
+    each((2, 14.0, false), (2, 16.0, true), (3, 14.0, true), (3, 16.0, false))
+  colony = having_built(mounds.first_loop)
+  tab = open_with(save_at(colony, day, hour))
+  wait(500ms)
+  expect marked(tab, colony) == if is_marked { [(0, 4)] } else { [] }
+}
+
+test "a mark goes once its tile is sheltered, and a plan isn't enough" {
+  set_time_limit(120s)
+  var colony = having_built(mounds.first_loop)
+  colony.draw([spot(3, -2)], :tunnel)
+  colony.advance(10.0)
+  colony.draw([spot(-1, 4)], :wall)
+  tab = open_with(save_at(colony, 2, 16.0))
+  wait(500ms)
+  expect marked(tab, colony) == [(0, 4)]
+  wait(10s)
+  expect marked(tab, colony) == []
 }

@@ -1,4 +1,4 @@
-// What's drawn over the picture for the player: plans, the cursor and the workers' reach.
+// What's drawn over the picture for the player: plans, warnings, the cursor and the workers' reach.
 import browser
 import ../rules/earth { Earth, Tile, origin }
 import ../rules/grid { Cell, Side, meters, neighbor, sky_rows }
@@ -52,6 +52,33 @@ fn add_symbol(pen: Pen, cell: Cell, tile: Tile) {
       for arm in [point(0.26, 0.26), point(0.26, -0.26)] { add_line(pen, at - arm, at + arm) }
     }
   }
+}
+
+// A striped border and a triangle, which no plan has. They leave the middle of the tile in view.
+pub fn paint_warning(pen: Pen, cell: Cell) {
+  (at, yellow, black) = (corner_of(cell), "#ffe14a", "#1c1311")
+  pen.save()
+  pen.begin_path()
+  pen.rect(at.x + 0.05, at.y + 0.05, 0.9, 0.9)
+  stroke(pen, 0.14, black)
+  pen.set_line_dash([0.09, 0.21])
+  stroke(pen, 0.09, yellow)
+  pen.restore()
+
+  pen.begin_path()
+  for tip in [point(0.26, -0.08), point(0.57, 0.46), point(-0.05, 0.46)] {
+    pen.line_to(at.x + tip.x, at.y + tip.y)
+  }
+
+  pen.close_path()
+  stroke(pen, 0.08, black)
+  pen.fill_style = yellow
+  pen.fill()
+
+  pen.begin_path()
+  add_line(pen, at + point(0.26, 0.12), at + point(0.26, 0.25))
+  add_line(pen, at + point(0.26, 0.37), at + point(0.26, 0.375))
+  stroke(pen, 0.07, black)
 }
 
 pub fn paint_cursor(pen: Pen, cell: Cell, tile: Tile) {
