@@ -1,5 +1,6 @@
-import test_tabs { css, wait }
-import ./playing { color_of, draw, new_colony, picture }
+import test_tabs { BrowserTab, css, wait }
+import ./playing { color_of, draw, new_colony, open_with, picture, save_at }
+import ./rules/mounds
 
 with test_tabs
 
@@ -9,6 +10,27 @@ test "the sky is bright by day and dark by night" {
   expect tab.color_at(picture(), 5.0, 5.0).b > 180
   wait(28s)
   expect tab.color_at(picture(), 5.0, 5.0).b < 80
+}
+
+fn blues_across_sky(tab: BrowserTab) -> List<Int> {
+  List.filled_by(200, x => Int(tab.color_at(picture(), F64(x), 20.0).b))
+}
+
+// A streak is brighter than the sky on both sides of it, which a cloud's edge isn't.
+fn has_streaks(blues: [Int]) -> Bool {
+  List
+    .filled_by(blues.size - 4, x => blues[x + 2] - max(blues[x], blues[x + 4]))
+    .any(rise => rise > 12)
+}
+
+test "the sky darkens before a storm, and is streaked once it rains" {
+  set_time_limit(120s)
+  (day, hour) = each((2, 14.0), (3, 14.0), (3, 16.0))
+  tab = open_with(save_at(mounds.founding(), day, hour))
+  wait(500ms)
+  blues = blues_across_sky(tab)
+  expect (blues.sum() / blues.size < 170) == (day == 3)
+  expect has_streaks(blues) == (hour == 16.0)
 }
 
 test "a tunnel and a wall appear where they were drawn" {

@@ -286,7 +286,7 @@ test "a storm strikes once, through reloads, a pause and a change of speed" {
   tab.click("Pause")
   tab.click("Triple speed")
   wait(1500ms)
-  expect time_shown(tab) == "Day 3, 16:00" and report(tab) == "The storm struck, and 1 tile fell."
+  expect time_shown(tab) == "Day 3, 16:00" and report(tab) == "1 tile fell in the storm."
   tab.reload()
   wait(1s)
   expect_one_strike(tab)

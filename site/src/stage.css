@@ -14,13 +14,14 @@ canvas {
 .notices {
   position: absolute;
   inset: auto 0.75rem 0.6rem;
-  display: grid;
-  justify-items: center;
+  display: flex;
+  flex-wrap: wrap;
+  justify-content: center;
   pointer-events: none;
 }
 
 .notices p {
-  margin-top: 0.3rem;
+  margin: 0.3rem 0.15rem 0;
   padding: 0.35rem 0.9rem;
   border-radius: 1rem;
   background: var(--amber);
@@ -30,3 +31,9 @@ canvas {
 }
 
 .report p { background: #cfe2f5 }
+
+/* Two notices fit on one row, so that they hide no more of the nest than one does. */
+@media (max-width: 820px) {
+  .notices { inset-inline: 0.2rem }
+  .notices:has(.report p) p { padding: 0.25rem 0.5rem; font-size: 0.75rem }
+}

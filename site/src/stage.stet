@@ -38,11 +38,11 @@ fn paint_marks(pen: Pen) {
   tile = brush.tool.tile
   marks.paint_reach(pen, @viewpoint, game.colony.reach(), game.colony.workers.size)
   marks.paint_plans(pen, Map.of(game.suggestion, entry => entry), 0.4)
-  marks.paint_plans(pen, game.colony.works.plans, 0.95)
   if game.colony.weather.is_storm_near() {
     for cell, _ in game.at_risk { marks.paint_warning(pen, cell) }
   }
 
+  marks.paint_plans(pen, game.colony.works.plans, 0.95)
   if brush.line is some(line) {
     marks.paint_plans(pen, Map.of(line.cells, cell => (cell, tile)), 1.0)
   }

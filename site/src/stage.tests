@@ -93,7 +93,7 @@ test "the page says that the mound held, until midnight" {
   tab = open_with(save_at(mounds.founding(), each(3, 6), 14.5))
   tab.click("Triple speed")
   wait(1s)
-  expect report(tab) == "The storm struck, and the mound held."
+  expect report(tab) == "The mound held."
   wait(6s)
   expect report(tab) == ""
 }

@@ -3,7 +3,7 @@ import browser
 import math { pi }
 import ../rules/blueprint { heap_cell }
 import ../rules/colony { Colony }
-import ../rules/earth { Earth, cost }
+import ../rules/earth { Pellet, cost }
 import ../rules/grid { Cell, cell_count }
 import ../rules/worker { Worker }
 import ../rules/works { queen_cell }
@@ -12,6 +12,7 @@ import ./shapes {
   Bend, Pen, Point, add_line, add_oval, center_of, disc, glow, heart_of, jitter, lump, noise, oval,
   point, ramp, rgb, stroke,
 }
+import ./storm
 
 pub fn paint_gardens(pen: Pen, colony: Colony) {
   for cell, health in colony.gardens.crops { paint_fungus(pen, cell, health) }
@@ -55,7 +56,8 @@ fn paint_queen(pen: Pen, hours: F64) {
   disc(pen, at + point(0.46, -0.02), 0.016, "#22110f")
 }
 
-pub fn paint_loose_pellets(pen: Pen, earth: Earth) {
+pub fn paint_loose_pellets(pen: Pen, colony: Colony) {
+  earth = colony.works.earth
   var seen = List.filled(cell_count, 0)
   for pellet, place in earth.places {
     :at(cell) = place else continue
@@ -70,13 +72,16 @@ pub fn paint_loose_pellets(pen: Pen, earth: Earth) {
 
     // A large heap is packed more tightly, so that it doesn't hide the mound.
     spacing = if cell == heap_cell { min(0.19, 1.6 / F64(earth.piles[cell]).sqrt()) } else { 0.17 }
-    lump(
-      pen,
-      floor + place_in_pile(index) * spacing + jitter(pellet, 1, 0.03),
-      0.12,
-      pellet_color(pellet),
-    )
+    resting_place = floor + place_in_pile(index) * spacing + jitter(pellet, 1, 0.03)
+    lump(pen, seen_at(colony, pellet, resting_place), 0.12, pellet_color(pellet))
   }
+}
+
+// By the rules a pellet lands at once, but it's shown falling.
+fn seen_at(colony: Colony, pellet: Pellet, resting_place: Point) -> Point {
+  strike = colony.last_strike else return resting_place
+  from = strike.dropped.get(pellet) else return resting_place
+  storm.tumble(center_of(from), resting_place, pellet, strike.storm, colony.weather)
 }
 
 // A pile grows by one slanting coat of pellets after another.

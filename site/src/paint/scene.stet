@@ -10,6 +10,7 @@ import ./life
 import ./mound
 import ./shapes { Pen, glow, heart_of, ramp, rgb, surface }
 import ./sky
+import ./storm
 import ./tunnels
 import ./wisps { Wisps, paint_haze }
 
@@ -53,7 +54,8 @@ pub fn Scene.paint(edit self, colony: Colony, wisps: Wisps, camera: Camera) -> P
   copy_onto(@screen, @hollows)
   paint_haze(@screen, colony.air, colony.weather.hours)
   life.paint_gardens(@screen, colony)
-  life.paint_loose_pellets(@screen, earth)
+  if colony.last_strike is some(strike) { storm.paint_dust(@screen, strike, colony.weather) }
+  life.paint_loose_pellets(@screen, colony)
   for worker in colony.workers { life.paint_worker(@screen, worker, colony.weather.hours) }
   wisps.paint(@screen, colony.air)
   @screen
@@ -82,7 +84,7 @@ fn Scene.light_terrain(self, colony: Colony) {
 
 fn paint_darkness(pen: Pen, camera: Camera, weather: Weather) {
   (start, end) = (camera.top_left(), camera.bottom_right())
-  darkness = (1.0 - weather.daylight()) / 2.0
+  darkness = max((1.0 - weather.daylight()) / 2.0, 0.4 * storm.gloom(weather))
   color = ramp(0x0d1236, 0x4a1838, 0x4a1838, weather.daylight())
   shade = pen.create_linear_gradient(0, surface - 0.5, 0, surface + 3.0)
   shade.add_color_stop(0, color.css(0.55 * darkness))

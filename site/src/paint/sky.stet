@@ -6,6 +6,7 @@ import ./camera { Camera }
 import ./shapes {
   Color, Pen, Point, add_line, add_oval, disc, glow, noise, point, ramp, rgb, stroke, surface,
 }
+import ./storm
 
 pub fn paint(pen: Pen, camera: Camera, weather: Weather) {
   (start, end, light) = (camera.top_left(), camera.bottom_right(), weather.daylight())
@@ -21,14 +22,17 @@ pub fn paint(pen: Pen, camera: Camera, weather: Weather) {
   paint_sun(pen, orbit(camera, weather.sun_angle()), 30.0 / camera.scale, light)
   paint_moon(pen, orbit(camera, weather.sun_angle() + pi), 22.0 / camera.scale)
   paint_clouds(pen, camera, weather)
+  storm.paint_clouds(pen, camera, weather)
 
   land = ramp(0x0d1230, 0x4a2c48, 0x7d8a55, light)
-  paint_ridge(pen, camera, 1.5, horizon.toward(land, 0.3))
+  shade = 1.0 - 0.5 * storm.gloom(weather)
+  paint_ridge(pen, camera, 1.5, horizon.toward(land, 0.3) * shade)
   for i, x in [-3.0, 5.5, 11.6, 27.2, 34.0, 43.0] {
-    paint_acacia(pen, point(x, surface - 0.3), 1.7 + 1.1 * noise(i, 3), horizon.toward(land, 0.7))
+    paint_acacia(pen, point(x, surface - 0.3), 1.7 + 1.1 * noise(i, 3), horizon.toward(land, 0.7) * shade)
   }
 
-  paint_ridge(pen, camera, 0.6, horizon.toward(land, 0.6))
+  paint_ridge(pen, camera, 0.6, horizon.toward(land, 0.6) * shade)
+  storm.paint_rain(pen, camera, weather)
 }
 
 fn orbit(camera: Camera, angle: F64) -> Point {

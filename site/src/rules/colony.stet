@@ -29,7 +29,12 @@ const queen_breath = 0.05
 const garden_breath = 0.07
 
 // What a storm did.
-pub data Strike { storm: Storm, fallen: List<Cell> }
+pub data Strike {
+  storm: Storm,
+  fallen: List<Cell>,
+  // Where each pellet fell from.
+  dropped: Map<Pellet, Cell>,
+}
 
 pub type Colony {
   pub readonly works: Works,
@@ -167,7 +172,7 @@ pub fn Colony.pass_time(edit self, seconds: F64) {
 
 fn Colony.strike(edit self) {
   fallen = @at_risk().keys()
-  @last_strike = Strike { storm: @weather.next_storm(), fallen }
+  @last_strike = Strike { storm: @weather.next_storm(), fallen, dropped: @works.earth.pellets_in(fallen) }
   @works.knock_down(fallen)
   @gardens.clear_lost_crops(@works.earth.tiles)
   @air.fit_to(@works.earth.tiles)

@@ -83,6 +83,16 @@ pub fn Earth.pellets_at(self, cell: Cell) -> List<Pellet> {
   found
 }
 
+// The pellets in some cells, and which cell each is in.
+pub fn Earth.pellets_in(self, cells: [Cell]) -> Map<Pellet, Cell> {
+  var found = Map<Pellet, Cell>()
+  for pellet, place in @places {
+    if place is :at(cell) and cells.has(cell) { found[pellet] = cell }
+  }
+
+  found
+}
+
 // Turns soil into a tunnel, and leaves its pellets lying there.
 pub fn Earth.dig(edit self, cell: Cell) {
   claim @carries_same_as(old self)

@@ -82,8 +82,8 @@ fn read_draft(air: Air, cell: Cell) -> Text {
 pub fn read_strike(colony: Colony) -> Text? {
   strike = try colony.last_strike
   if strike.storm.day() != colony.weather.day() { return none }
-  if strike.fallen.is_empty() { return "The storm struck, and the mound held." }
-  "The storm struck, and {strike.fallen.size.with_noun("tile", "tiles")} fell."
+  if strike.fallen.is_empty() { return "The mound held." }
+  "{strike.fallen.size.with_noun("tile", "tiles")} fell in the storm."
 }
 
 pub fn read_clock(weather: Weather) -> Text {
