@@ -87,8 +87,14 @@ fn Wisp.tail(self) -> List<Point> {
   })
 }
 
+// A tile may have fallen from round a wisp, even while this tab was paused and following another.
+fn Wisp.is_indoors(self, air: Air) -> Bool {
+  @trail.all(cell => air.convection.draft.maze.tiles[cell].is_hollow())
+}
+
 pub fn Wisps.paint(self, pen: Pen, air: Air) {
   for wisp in @all {
+    if not wisp.is_indoors(air) { continue }
     color = air_color(air.freshness[wisp.cell()]).css()
     strength = min(1.6 * (pi * wisp.age / lifetime_seconds).sin(), 1.0)
     tail = wisp.tail()

@@ -18,6 +18,17 @@ test "wisps go the way of the draft, and keep out of dead ends" {
   expect seen_in_shaft > 0
 }
 
+test "no wisp is shown in a tile that a storm has taken" {
+  var colony = mounds.grown(), wisps = Wisps()
+  for _ in 0..30 { wisps.advance(0.1, colony.air) }
+  colony.advance(60.0)
+  fallen = colony.works.plans
+  expect wisps.all.any(wisp => fallen.has(wisp.cell()))
+  for wisp in wisps.all {
+    expect wisp.is_indoors(colony.air) == not wisp.trail.any(cell => fallen.has(cell))
+  }
+}
+
 test "a stuffy chamber has no wisps" {
   var wisps = Wisps()
   wisps.advance(3.0, mounds.founding().air)
