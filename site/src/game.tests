@@ -76,7 +76,7 @@ test "a goal stays met after a reload, though its draft has gone" {
   tab = new_colony()
   tab.click("Draw it for me")
   tab.click("Triple speed")
-  expect becomes_true(15s, () => tab.is_visible("Goal 2 of 6"))
+  expect becomes_true(15s, () => tab.is_visible("Goal 2 of 7"))
   wait(3s)
   tab.click("Erase")
   draw(tab, [(2, 4)])
@@ -216,7 +216,7 @@ test "when another tab saves a good colony, the notice and the question go" {
   expect not tab.is_visible(notice) and not tab.is_visible(question)
   expect tab.stored(:local, "colony") == good_save()
   tab.click("Back to your colony")
-  expect tab.is_visible("Goal 2 of 6") and not tab.is_visible(question)
+  expect tab.is_visible("Goal 2 of 7") and not tab.is_visible(question)
 }
 
 test "of two tabs that are asking, the second leads to the colony that the first starts" {

@@ -1,5 +1,8 @@
 import test_tabs { becomes_true, css, open_tab, wait }
-import ./playing { figures, names_at, new_colony }
+import ./playing { figures, names_at, new_colony, open_with, report, save_at }
+import ./rules/blueprint
+import ./rules/colony { Colony }
+import ./rules/goals { cathedral }
 
 with test_tabs
 
@@ -52,4 +55,15 @@ test "starting over asks first" {
   tab.click("Start over")
   tab.click("Abandon it")
   expect names_at(tab, [(2, 4)]) == ["Open air"]
+}
+
+test "a save with six goals goes on to the seventh, which a storm meets for good" {
+  set_time_limit(120s)
+  tab = open_with(save_at(Colony(blueprint.build(cathedral), goals_met: 6), 6, 14.5))
+  expect tab.texts(css(".guide h2, .guide h3, .tally span"))
+    == ["Goal 7 of 7", "Weather a storm at 9 m", "0 of 1"]
+  wait(2s)
+  expect report(tab) == "The mound held." and tab.is_visible("Goal met: Weather a storm at 9 m")
+  tab.reload()
+  expect tab.is_visible("Every goal is met")
 }

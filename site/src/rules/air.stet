@@ -1,7 +1,7 @@
 // The air in the tunnels: how warm it is, how fresh it is, and where it's going.
 import ./convection { Convection }
 import ./earth { Tile }
-import ./grid { Cell, Side, cell_count, neighbor }
+import ./grid { Cell, Side, cell_count, level_of, neighbor }
 import ./maze { Maze, is_open }
 import ./weather { Exposure, Weather, exposure_of }
 
@@ -63,6 +63,12 @@ fn find_pockets(tiles: [Tile]) -> List<Pocket> {
 
 pub fn Air.flow(self, cell: Cell, side: Side) -> Int { @convection.draft.flow(cell, side) }
 pub fn Air.draft_at(self, cell: Cell) -> Int { @convection.draft.entering(cell) }
+
+// The highest level that has a draft.
+pub fn Air.breathing_height(self) -> Int {
+  highest = @pockets.first_where(pocket => @draft_at(pocket.cell) > 0) else return 0
+  max(level_of(highest.cell), 0)
+}
 
 pub fn Air.percent_fresh(self, cell: Cell) -> Int {
   (@freshness[cell] * 100.0).round().to_int_clamped(0, 100)

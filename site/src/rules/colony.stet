@@ -28,12 +28,14 @@ const seconds_to_starve = 6.0
 const queen_breath = 0.05
 const garden_breath = 0.07
 
-// What a storm did.
+// What a storm did, and how the colony stood as it struck.
 pub data Strike {
   storm: Storm,
   fallen: List<Cell>,
   // Where each pellet fell from.
   dropped: Map<Pellet, Cell>,
+  breathing_height: Int,
+  goals_met: Int,
 }
 
 pub type Colony {
@@ -106,7 +108,13 @@ pub fn Colony.new(
   claim identical(result.works.earth, earth) and result.workers.size == worker_count
   claim identical(result.weather.hours, hours) and result.goals_met == goals_met
 
-  air = Air(earth.tiles)
+  // A draft isn't saved. If a storm is about to judge it, it's given time to get going again.
+  var air = Air(earth.tiles)
+  weather = Weather { hours }
+  if weather.after(2.0).next_storm() != weather.next_storm() {
+    for _ in 0..20 { air.advance(0.1, weather) }
+  }
+
   var workers = List<Worker>(), rng = random.new(1)
   for _ in 0..worker_count {
     cell = rng.choice(air.pockets)?.cell else queen_cell
@@ -119,7 +127,7 @@ pub fn Colony.new(
     gardens: Gardens(crops),
     workers,
     goals_met,
-    weather: Weather { hours },
+    weather,
     rng,
   }
 }
@@ -172,7 +180,7 @@ pub fn Colony.pass_time(edit self, seconds: F64) {
 
 fn Colony.strike(edit self) {
   fallen = @at_risk().keys()
-  @last_strike = Strike { storm: @weather.next_storm(), fallen, dropped: @works.earth.pellets_in(fallen) }
+  @last_strike = Strike { storm: @weather.next_storm(), fallen, dropped: @works.earth.pellets_in(fallen), breathing_height: @air.breathing_height(), goals_met: @goals_met }
   @works.knock_down(fallen)
   @gardens.clear_lost_crops(@works.earth.tiles)
   @air.fit_to(@works.earth.tiles)

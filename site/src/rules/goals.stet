@@ -1,8 +1,8 @@
 // What the player is asked to do, in order. A goal that has been met stays met.
 import ./colony { Colony }
-import ./grid { level_of, meters }
+import ./grid { meters }
 
-pub type Measure = drafty_gardens | workers | breathing_height
+pub type Measure = drafty_gardens | workers | breathing_height | storms_weathered(level: Int)
 
 pub data Goal { title: Text, advice: Text, measure: Measure, needed: Int }
 
@@ -43,6 +43,12 @@ pub const goals: List<Goal> = [
     measure: :workers,
     needed: 120,
   },
+  Goal {
+    title: "Weather a storm at 9 m",
+    advice: "Keep a draft at 9 m, and lose no tile. Above 5 m, shelter a chimney with a wall on the storm's side, in every row. Lower down, any wall beside it will do. Leave some of it open to the sky, or it won't draw.",
+    measure: :storms_weathered(18),
+    needed: 1,
+  },
 ]
 
 pub fn Goal.progress(self, colony: Colony) -> Int {
@@ -50,9 +56,15 @@ pub fn Goal.progress(self, colony: Colony) -> Int {
   match @measure {
     :drafty_gardens => colony.gardens.crops.count((cell, _) => air.draft_at(cell) > 0)
     :workers => colony.workers.size
-    :breathing_height => {
-      highest = air.pockets.first_where(pocket => air.draft_at(pocket.cell) > 0) else return 0
-      max(level_of(highest.cell), 0)
+    :breathing_height => air.breathing_height()
+    :storms_weathered(level) => {
+      strike = colony.last_strike else return 0
+      was_last_goal = strike.goals_met >= goals.size - 1
+      if was_last_goal and strike.fallen.is_empty() and strike.breathing_height >= level {
+        1
+      } else {
+        0
+      }
     }
   }
 }
