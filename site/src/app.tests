@@ -50,7 +50,7 @@ test "a tunnel and a wall appear where they were drawn" {
 test "the help opens and closes" {
   tab = new_colony()
   tab.click("How it works")
-  expect tab.is_visible("Air needs a loop.")
+  expect tab.is_visible("Air needs a loop.") and tab.is_visible("Walls give shelter.")
   tab.press("escape")
   expect not tab.is_visible("Air needs a loop.")
 }

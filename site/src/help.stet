@@ -38,5 +38,17 @@ view Rules() {
       <b>"What goes up was dug."</b>
       " A tile of soil yields four pellets, and the spare ones wait on the heap."
     </li>
+    <li>
+      <b>"Storms come every third day."</b>
+      " One strikes at 15:00, from the left and the right by turns. The forecast is by the clock, and for a day before, a striped border and a triangle mark each tile that would fall. Point at one to see why."
+    </li>
+    <li>
+      <b>"Walls give shelter."</b>
+      " In each row above the ground, a storm strikes only the first built tile. A wall stands. A tunnel or garden breaks, unless it's at most 5 m up and has a wall on one of its four sides. Then whatever isn't joined to the ground falls too."
+    </li>
+    <li>
+      <b>"Workers rebuild."</b>
+      " A fallen tile loses its crop, drops its pellets and leaves a plan, which Erase can cancel. Nothing is built or taken down above the ground until the rain stops, at 21:00."
+    </li>
   </ul>
 }
