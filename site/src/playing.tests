@@ -34,7 +34,10 @@ pub fn open_with(text: Str) -> BrowserTab {
 // The save of a colony, with its clock set to another time.
 pub fn save_at(colony: Colony, day: Int, hour: F64) -> Text {
   text = json.encode(Saved.of(colony))
-  text.replace(`"hours":` + json.encode(colony.weather.hours), `"hours":` + json.encode(hours_at(day, hour)))
+  text.replace(
+    `"hours":` + json.encode(colony.weather.hours),
+    `"hours":` + json.encode(hours_at(day, hour)),
+  )
 }
 
 // A new colony that has had a day to build a drawing.

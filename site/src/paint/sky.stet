@@ -28,7 +28,12 @@ pub fn paint(pen: Pen, camera: Camera, weather: Weather) {
   shade = 1.0 - 0.5 * storm.gloom(weather)
   paint_ridge(pen, camera, 1.5, horizon.toward(land, 0.3) * shade)
   for i, x in [-3.0, 5.5, 11.6, 27.2, 34.0, 43.0] {
-    paint_acacia(pen, point(x, surface - 0.3), 1.7 + 1.1 * noise(i, 3), horizon.toward(land, 0.7) * shade)
+    paint_acacia(
+      pen,
+      point(x, surface - 0.3),
+      1.7 + 1.1 * noise(i, 3),
+      horizon.toward(land, 0.7) * shade,
+    )
   }
 
   paint_ridge(pen, camera, 0.6, horizon.toward(land, 0.6) * shade)

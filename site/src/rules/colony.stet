@@ -59,6 +59,8 @@ pub type Colony {
   claim are_loads_held(@workers, @works.earth)
   // Nothing is ever built on the queen's cell or the heap.
   claim @works.is_sound()
+  // The clock only moves by `pass_time`, so no storm can be passed by.
+  claim every method except [advance, pass_time] { identical(@weather, old @weather) }
   // `advance` is only left out because the air changes between its steps.
   claim every method except [advance] { planted_freshest_first(@works, @gardens, old self) }
 
@@ -121,15 +123,7 @@ pub fn Colony.new(
     workers.push(hatchling(cell, edit rng))
   }
 
-  Colony {
-    works: Works { earth },
-    air,
-    gardens: Gardens(crops),
-    workers,
-    goals_met,
-    weather,
-    rng,
-  }
+  Colony { works: Works { earth }, air, gardens: Gardens(crops), workers, goals_met, weather, rng }
 }
 
 fn hatchling(at: Cell, edit rng: Rng) -> Worker {
@@ -171,8 +165,28 @@ pub fn Colony.advance(edit self, seconds: F64) {
   }
 }
 
-// Moves the clock on. Nothing else does, so no storm can be passed by.
+// Moves the clock on. A storm that's due strikes before the step's work, which is then in the rain.
 pub fn Colony.pass_time(edit self, seconds: F64) {
+  // A storm takes exactly the tiles in the warning, and only as the clock passes its hour.
+  spec is_due = (old @weather).after(seconds).next_storm() != (old @weather).next_storm()
+  claim identical(@weather, (old @weather).after(seconds))
+  claim every cell: Cell {
+    @works.earth.tiles[cell]
+      == if is_due and (old self).at_risk().has(cell) {
+        Tile.sky
+      } else {
+        (old @works).earth.tiles[cell]
+      }
+  }
+
+  // Every cell is still to be what it was going to be, and no pellet or worker is made or lost.
+  claim every cell: Cell { @works.target(cell) == (old @works).target(cell) }
+  claim every pellet: Pellet {
+    (@works.earth.places[pellet] == :buried) == ((old @works).earth.places[pellet] == :buried)
+  }
+
+  claim identical(@workers, old @workers)
+
   later = @weather.after(seconds)
   if later.next_storm() != @weather.next_storm() { @strike() }
   @weather = later
@@ -180,7 +194,14 @@ pub fn Colony.pass_time(edit self, seconds: F64) {
 
 fn Colony.strike(edit self) {
   fallen = @at_risk().keys()
-  @last_strike = Strike { storm: @weather.next_storm(), fallen, dropped: @works.earth.pellets_in(fallen), breathing_height: @air.breathing_height(), goals_met: @goals_met }
+  @last_strike = Strike {
+    storm: @weather.next_storm(),
+    fallen,
+    dropped: @works.earth.pellets_in(fallen),
+    breathing_height: @air.breathing_height(),
+    goals_met: @goals_met,
+  }
+
   @works.knock_down(fallen)
   @gardens.clear_lost_crops(@works.earth.tiles)
   @air.fit_to(@works.earth.tiles)
@@ -192,6 +213,7 @@ fn Colony.strike(edit self) {
 fn Colony.step(edit self, seconds: F64) {
   // Workers only do what was planned. Ten reach four tiles up, and every four more add one.
   claim @works.follows_plans_of(old @works, 4 + (old @workers.size - 10) / 4)
+  claim if @weather.is_raining() { @works.earth.has_same_mound_as(old @works.earth) }
 
   @work(seconds)
   if @workers.any(worker => worker.is_done()) {
@@ -220,12 +242,14 @@ pub fn Colony.breathe(edit self, seconds: F64) {
 
 fn Colony.work(edit self, seconds: F64) {
   claim @works.follows_plans_of(old @works, old @reach())
+  claim if @weather.is_raining() { @works.earth.has_same_mound_as(old @works.earth) }
 
   (reach, is_raining) = (@reach(), @weather.is_raining())
   for i in 0..@workers.size {
     invariant are_loads_held(@workers, @works.earth)
     invariant planted_freshest_first(@works, @gardens, old self)
     invariant @works.is_sound() and @works.follows_plans_of(old @works, reach)
+    invariant if is_raining { @works.earth.has_same_mound_as(old @works.earth) }
 
     @workers[i].advance(seconds, @works)
     if @workers[i].is_done() {
@@ -247,6 +271,7 @@ fn complete_job(
 ) {
   proved require works.is_sound() and freshness.size == cell_count
   claim works.is_sound() and works.follows_plans_of(old works, reach)
+  claim if is_raining { works.earth.has_same_mound_as(old works.earth) }
 
   // A new crop is in the empty chamber that's freshest now, whichever was when the worker set out.
   claim every cell: Cell {

@@ -74,6 +74,10 @@ pub spec fn Earth.carries_same_as(self, other: Earth) -> Bool {
   every pellet: Pellet { @bearers(pellet) == other.bearers(pellet) }
 }
 
+pub spec fn Earth.has_same_mound_as(self, other: Earth) -> Bool {
+  every cell in 0..first_underground { @tiles[cell] == other.tiles[cell] }
+}
+
 pub fn Earth.pellets_at(self, cell: Cell) -> List<Pellet> {
   var found = List<Pellet>()
   for pellet, place in @places {

@@ -79,6 +79,14 @@ pub fn standstill(colony: Colony) -> Holdup? {
 
   pellets = colony.works.earth.ledger().unbuilt()
   var reasons = List<Holdup>()
-  for cell, _ in colony.works.plans { reasons.push(try site_holdup(colony, cell, pellets)) }
+  for cell, _ in colony.works.plans {
+    invariant every site, _ in colony.works.plans {
+      _rest.has(site)
+        or (site_holdup(colony, site, pellets) is some(reason) and reasons.has(reason))
+    }
+
+    reasons.push(try site_holdup(colony, cell, pellets))
+  }
+
   reasons.min_by(reason => Int(reason))
 }

@@ -51,6 +51,9 @@ fn Weather.whole_hours(self) -> Int { @hours.floor().to_int_clamped() }
 
 // On the stroke of 15:00, that day's storm has already struck.
 pub fn Weather.next_storm(self) -> Storm {
+  // The first strikes 63 hours in, and they're 72 apart.
+  claim 72 * (result.number - 2) <= @whole_hours() - 63 < 72 * (result.number - 1)
+
   since_first = @whole_hours() - Storm { number: 1 }.hours()
   Storm { number: since_first.floor_div(24 * days_between_storms) + 2 }
 }
@@ -60,6 +63,8 @@ pub fn Weather.is_storm_near(self) -> Bool {
 }
 
 pub fn Weather.is_raining(self) -> Bool {
+  claim result == (2 * 24 + 15 <= @whole_hours().floor_mod(72) < 2 * 24 + 21)
+
   @whole_hours() - @next_storm().previous().hours() < hours_of_rain
 }
 

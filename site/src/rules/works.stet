@@ -147,6 +147,7 @@ pub fn Works.is_ready(self, cell: Cell, reach: Int, is_raining: Bool) -> Bool {
 pub fn Works.finish(edit self, cell: Cell, reach: Int, is_raining: Bool) {
   claim if old @is_sound() { @is_sound() and @follows_plans_of(old self, reach) }
   claim @earth.carries_same_as(old @earth)
+  claim if is_raining { @earth.has_same_mound_as(old @earth) }
 
   if not @is_ready(cell, reach, is_raining) { return }
   tile = @target(cell)
@@ -176,9 +177,18 @@ fn Works.drop_pellets(edit self, cell: Cell) {
 
 // Brings down some tiles, and leaves a plan for whatever each was going to be.
 pub fn Works.knock_down(edit self, cells: [Cell]) {
+  proved require @is_sound()
+    and every cell in cells { @earth.tiles[cell].is_made() and not is_underground(cell) }
+  claim @is_sound() and @earth.carries_same_as(old @earth)
+  claim every cell: Cell {
+    @earth.tiles[cell] == if cells.has(cell) { Tile.sky } else { (old @earth).tiles[cell] }
+  }
+
+  claim every cell: Cell { @target(cell) == (old self).target(cell) }
+
   for cell in cells {
     target = @target(cell)
-    if not @earth.shape(cell, :sky) { panic("only a tile above the ground falls") }
+    _ = @earth.shape(cell, :sky)
     if target == :sky { _ = @plans.swap_remove(cell) } else { @plans[cell] = target }
   }
 
