@@ -148,3 +148,27 @@ test "a wall that's taken down from an overhang falls at once, and ends up on th
 
   expect colony.works.earth.piles[heap_cell] == before + 6
 }
+
+// Steps alone don't move the clock, so the rain never stops.
+test "in endless rain, the work below gets the pellets it needs, and then all rest" (seed: Int) {
+  set_time_limit(120s)
+  var colony = Colony(mounds.founding().works.earth, hours: 64.0), rng = random.new(seed)
+  for _ in 0..6 {
+    scribble(edit colony, edit rng)
+    for _ in 0..rng.below(80) { colony.step(0.1) }
+  }
+
+  colony.draw([-2, -1, 1, 2].map(across => spot(across, -2)), :wall)
+  for _ in 0..400 { colony.step(0.1) }
+  for _ in 0..50 {
+    colony.step(0.1)
+    expect colony.workers.all(worker => worker.load is none and worker.job is :rest | :plant(_))
+  }
+
+  works = colony.works
+  for cell, _ in works.plans {
+    if is_underground(cell) and works.is_workable(cell, colony.reach()) {
+      expect works.price(cell) > works.earth.ledger().spare
+    }
+  }
+}
