@@ -27,6 +27,11 @@ main {
   color: var(--cream);
 }
 
+/* This keeps them clear of the panel and the forecast. */
+@media (820px < width < 1000px) {
+  .toasts { max-width: calc(100vw - 35.5rem) }
+}
+
 @media (max-width: 820px) {
   main {
     grid-template: "stage" max(18rem, min(58svh, 120vw)) "caption" "tools" "panel" / minmax(0, 1fr);

@@ -1,5 +1,5 @@
 import test_tabs { css, wait }
-import ./playing { caption_in, forecast, having_built, new_colony, open_with, save_at }
+import ./playing { caption_in, draw, forecast, having_built, new_colony, open_with, save_at }
 import ./rules/mounds
 
 with test_tabs
@@ -24,4 +24,14 @@ test "a phone has the forecast beside the clock" {
   (words, clock) = (tab.bounding_box(css(".forecast")), tab.bounding_box(css(".clock")))
   expect words.y == clock.y and 0.0 <= words.x and words.x + words.width <= clock.x
   expect clock.x + clock.width <= 360.0
+}
+
+test "a toast doesn't cover the forecast" {
+  tab = new_colony()
+  tab.resize(each(360, 830, 1000), 740)
+  wait(500ms)
+  draw(tab, [(-7, 1)])
+  wait(500ms)
+  (words, toast) = (tab.bounding_box(css(".forecast")), tab.bounding_box(css("[data-kind]")))
+  expect toast.x + toast.width <= words.x or toast.y >= words.y + words.height
 }
