@@ -15,6 +15,7 @@ A first visit opens on a grown mound, which you can draw on freely. Press **Star
 - Choose a tool (keys 1 to 4), and drag on the picture. Escape drops a line that's half drawn. With the focus on the picture, the arrow keys and Enter draw too.
 - Point at a tunnel to read its air, or at a wall to see where its pellets were dug.
 - Wisps are mint where the air is fresh, and pink where it's stale.
+- The next storm is forecast by the clock. Shelter what it would take with walls.
 - P pauses, and F triples the speed. A day takes 48 seconds.
 
 ## The rules
@@ -60,7 +61,7 @@ A chimney is a tunnel above the ground with sky beside it. A pocket of sky insid
 
 ### When pellets are scarce
 
-- If the workers can get at a plan, the work only stops short of it when the ledger's spare pellets, wherever they lie, are too few to finish it. That goes for a plan that's drawn later, too.
+- If the workers can get at a plan, and it isn't out in the rain, the work only stops short of it when the ledger's spare pellets, wherever they lie, are too few to finish it. That goes for a plan that's drawn later, too.
 - The workers choose which plans to finish. While there's digging or taking down to do, pellets go to the nearest site. After that they go to the tiles that lack least, and are taken off any half-built tile that can't be finished.
 - Once nothing more can be finished, what's left is carried to the heap, and the work comes to rest.
 
@@ -69,7 +70,7 @@ A chimney is a tunnel above the ground with sky beside it. A pocket of sky insid
 - If a save can't be read, or is refused, the page opens on the grown mound and says "Your saved colony couldn't be opened."
 - **Start your own colony** then asks before it replaces that save. Until the player agrees, nothing that they do in that tab alters it.
 - If another tab saves a good colony meanwhile, the notice goes, and the button leads to that colony with no question. A tab that's already playing a colony goes on saving it, and so does one that comes back to it from a visit to the grown mound.
-- A save that's edited by hand may award itself goals, workers or crops, or leave a tile floating, so long as it can't make pellets or break the page. No pellet is fetched for or from a part that it cuts off from the surface, until the player joins it up.
+- A save that's edited by hand may award itself goals, workers or crops, or leave a tile floating, so long as it can't make pellets or break the page. No pellet is fetched for or from a part that it cuts off from the surface, until the player joins it up. A floating tile falls in the next storm, and the warning counts it as held up by a tile that will fall.
 
 ### Proved
 
@@ -82,15 +83,19 @@ These hold for every mound, after every step and every stroke. The claims are in
 | Workers plant the freshest empty chamber first | A worker that arrives to plant does so exactly if its chamber is the freshest empty one at that moment, or the one chosen from a tie. No step plants a chamber while a fresher one stands empty. | That workers set out to plant is only tested. The grown mound and a restored save start with crops in place. | gardens, colony |
 | Every pellet in the mound was dug from below | Each pellet is in one place, and is out of the ground exactly when there's a hole where it came from. Nothing is built for free, every tile has all of its pellets, and dug = built in + carried + spare. A carried pellet has exactly one worker under it, and no worker holds any other. | How many pellets each tile takes, and that they get where they're going, are only tested. | earth, colony |
 | There are 10 to 150 workers | Hatching and starving never take a colony past those limits. | How many a garden feeds, and how fast they hatch and starve, are only tested. | colony |
-| Workers build what was planned | A stroke only changes the plans under it, and only asks for its own tile. A tile only changes to what was planned there. Nothing new is built above the workers' reach, and nothing at all on the queen's cell or the heap. | That a stroke does leave a plan, and that it gets finished, are only tested. A tile that's already above their reach can still be changed or taken down. | works, colony |
-| "Out of pellets" agrees with the ledger | A plan is only said to be out of pellets if the spare and carried ones together are too few to finish it. The work is only said to be at a standstill if that's so for every plan that lacks pellets and has a footing within reach. | Saying nothing would pass. That the warning shows, and that the workers do use the last pellets and then rest, are only tested. | holdups |
+| Workers build what was planned | A stroke only changes the plans under it, and only asks for its own tile. Unless a storm takes it, a tile only changes to what was planned there. Nothing new is built above the workers' reach, and nothing at all on the queen's cell or the heap. | That a stroke does leave a plan, and that it gets finished, are only tested. A tile that's already above their reach can still be changed or taken down. | works, colony |
+| "Out of pellets" agrees with the ledger | A plan is only said to be out of pellets if the spare and carried ones together are too few to finish it. The work is only said to be at a standstill if that's so for every plan that lacks pellets and has a footing within reach, or else the rain is given as the reason and that plan is above the ground. | Saying nothing would pass. That the warning shows, and that the workers do use the last pellets and then rest, are only tested. | holdups |
 | Only a tunnel is a chimney | A cell counts as a chimney exactly if it's a tunnel above the ground, with sky or the picture's edge beside it. | What a chimney does to its air is only tested. | weather |
 | The chart shows a chimney's draft | Each sample is zero exactly if no chimney has a draft, and otherwise is the draft of one that has. | Which chimney it follows, and whether it shows up or down, are only tested. | breaths |
+| A storm takes exactly the tiles in the warning | When the clock passes a storm's hour, the tiles in the warning become sky, and no other changes. At any other time, the clock changes no tile. Those hours are 15:00 on every third day. | Which side it comes from, and that the page counts, marks and explains those tiles, are only tested. So is that a storm strikes once through reloads and two tabs. | colony, weather |
+| What falls | A tile breaks exactly if the rules above say so, and for the reason given. Any other that falls isn't on the ground, and touches no tile that stands. None falls below the ground, and no piece is left floating. | | damage |
+| A storm makes and destroys no pellet | The same pellets are out of the ground after it, and the workers and their loads are as they were. The rules for pellets and air above still hold, so no air moves through a fallen tile, or in a dead end that it leaves. | Where the pellets land is only tested. | colony, earth |
+| Repairs | After a storm, each cell is, or is planned to be, just what it was going to be before. Workers change no tile above the ground from 15:00 to 21:00 on a storm's day, and a plan is held up by the rain exactly if it's above the ground then. | That the other work goes on in the rain, and that repairs get finished, are only tested. | works, colony, holdups |
 | A reload keeps the colony | If a save is restored, it has the goals, time, number of workers, walls, tunnels and garden chambers that were saved. | It's only tested that the game's own saves are accepted, that they keep plans, crops, pellets and freshness, and that they get to the browser's storage and back. | saved |
 
 One more claim, in site/src/app.stet, covers the whole page: a new colony is only started after the player has said yes to a question, or the page's check for a save that can't be opened has found none. That the check is right, and that nothing else alters such a save, are only tested.
 
-The proofs say nothing about a call that panics or never ends. The page's claim assumes that a page behaves as Stet's experimental model says, and the others assume nothing.
+The proofs say nothing about a call that panics or never ends. The page's claim assumes that a page behaves as Stet's experimental model says, and the others assume nothing more.
 
 ### Checked as the game runs
 
@@ -99,7 +104,7 @@ The proofs say nothing about a call that panics or never ends. The page's claim 
 
 ### Only tested
 
-Besides the third column above: the draft's strength and direction, that a loop doesn't stir one that it shares no air with, how air freshens and goes stale, the workers' routes, that nothing is left floating, the other reasons why work is held up, that the goals can be met, two tabs sharing a colony, that the camera keeps every plan in view, and what the page shows. A plain flood fill over random tunnels also checks where air can move, and random games are saved and restored after each stroke. Others are played until the work stops, and checked against the ledger.
+Besides the third column above: the draft's strength and direction, that a loop doesn't stir one that it shares no air with, how air freshens and goes stale, the workers' routes, that workers leave nothing floating, the other reasons why work is held up, when the goals are met and that they can be, that the grown mound recovers from its storms, two tabs sharing a colony, that the camera keeps every plan in view, and what the page shows. A slow model checks what storms take from random mounds. A plain flood fill over random tunnels also checks where air can move, and random games are saved and restored after each stroke. Others are played until the work stops, and checked against the ledger.
 
 ## Where the brief was silent
 
@@ -107,11 +112,11 @@ Besides the third column above: the draft's strength and direction, that a loop 
 - A loop needs a pillar inside it, and one side that's warmer than the other. Tunnels side by side are just a room, and a loop with no way to a chimney stays still.
 - A tile of soil yields 4 pellets. A wall uses 3, and above the ground a tunnel uses 2 and a garden 3. Spare pellets wait on a heap. Neither the heap nor the queen's cell can be built on.
 - A garden feeds up to 4 workers, and every 4 workers reach one tile higher. Unfed workers die off slowly. There are never fewer than 10, or more than 150.
-- The colony is saved every three seconds, and at each stroke or pause, and when the page is hidden or closed. After a reload, pellets that were being carried are on the heap, and the draft and its chart start afresh.
+- The colony is saved every three seconds, and at each stroke or pause, and when the page is hidden or closed. After a reload, pellets that were being carried are on the heap, and the draft and its chart start afresh. In the last hour before a storm the draft gets a head start, so that a reload can't cost the seventh goal.
 - If the colony is open in two tabs, one pauses and follows the other. Unpausing it makes it the one that runs.
 
 ## The code
 
 site/src/rules has the simulation, with no vars or views, and colony.stet is the place to start. site/src/paint draws it on the canvas. The files in site/src have the page's state (game.stet and brush.stet) and its views.
 
-The page uses Stet's look, icons, dialog, toasts, tooltips and shortcuts. It leaves out extra/zoomable, since dragging and the arrow keys are needed for drawing, so the camera frames the mound, its plans and the keyboard's cursor by itself. It also leaves out extra/undo, since workers act on a plan at once, and going back would rewind the whole colony. Erase does that job.
+The page uses Stet's look, icons, dialog, toasts, tooltips and shortcuts. It leaves out extra/zoomable, since dragging and the arrow keys are needed for drawing, so the camera frames the mound, its plans and the keyboard's cursor by itself. It also leaves out extra/undo, since workers act on a plan at once, and going back would rewind the whole colony. Erase does that job. A storm's report isn't a toast, so that it stays while the game is paused.
