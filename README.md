@@ -14,6 +14,7 @@ A first visit opens on a grown mound, which you can draw on freely. Press **Star
 
 - Choose a tool (keys 1 to 4), and drag on the picture. Escape drops a line that's half drawn. With the focus on the picture, the arrow keys and Enter draw too.
 - Point at a tunnel to read its air, or at a wall to see where its pellets were dug.
+- A worker with a white tuft of fungus is on its way to plant a chamber, or is waiting its turn there.
 - Wisps are mint where the air is fresh, and pink where it's stale.
 - The next storm is forecast by the clock. Shelter what it would take with walls.
 - P pauses, and F triples the speed. A day takes 48 seconds.
@@ -30,6 +31,18 @@ A dead end is a part of the mound that has **one way in, one tile wide, and no l
 ### What counts as a chimney
 
 A chimney is a tunnel above the ground with sky beside it. A pocket of sky inside the mound is a hole right through it, open in front of the cutaway and behind. So a tunnel beside one is a chimney too.
+
+### Planting
+
+- Each empty chamber gets a planter of its own. A worker is a planter from setting out until its chamber is planted, or it gives up. No chamber has two, and no planter carries a pellet.
+- A worker with no load that has ended its job or its stroll sets out for the freshest chamber that has no planter, before any other work. It only does so if that leaves at most half of the colony, rounded down, as planters.
+- **The freshest empty chamber is still planted first.** A crop only appears where its planter is, so one that arrives early waits there until no fresher chamber is empty. Of two that tie, the higher goes first, and then the one on the left.
+- All whose turn has come plant in the same moment. So once the last chamber is made and each has a planter, the lot takes no longer than the longest of their walks, plus three seconds.
+- If a chamber falls or becomes another tile, its planter goes back to other work. A plan alone doesn't call it off. A planter whose way is broken gives up too, and its chamber gets a planter afresh.
+- If the air changes, so that the freshest chamber has no planter and no more may set out, the planter that's waiting in the stalest air gives up to make room. The one that has waited longest is let off for a day, and after that is the first to go. So however the air turns through the day, every chamber is planted in the end.
+- A planter doesn't starve, just as a carrier doesn't. If others do, the planters may be more than half for a while.
+- Planters carry a white tuft. Pointing at an empty chamber that has one adds "a worker will plant it", even under a plan.
+- Jobs aren't saved, so planters set out afresh after a reload.
 
 ### Storms
 
@@ -54,6 +67,7 @@ A chimney is a tunnel above the ground with sky beside it. A pocket of sky insid
 - For the 24 hours before it strikes, exactly those tiles are marked, each with a striped border and a warning triangle.
 - At any time, pointing at such a tile says why it would fall: no wall beside it, too high to go unsheltered, or held up by a tile that will fall. A struck tile above 5 m is said to be too high, with or without a wall.
 - From the strike until midnight, the page says how many tiles fell, or that the mound held. That report isn't saved, so only the tab that ran the storm has it.
+- The report, and the notice of why work is held up, have a strip of their own under the picture. It's there even when it's empty, so they cover nothing and move nothing.
 
 **The seventh goal** is met when, with the other six already met, a storm takes nothing from a mound that has a draft at 9 m as it strikes.
 
@@ -70,7 +84,7 @@ A chimney is a tunnel above the ground with sky beside it. A pocket of sky insid
 - If a save can't be read, or is refused, the page opens on the grown mound and says "Your saved colony couldn't be opened."
 - **Start your own colony** then asks before it replaces that save. Until the player agrees, nothing that they do in that tab alters it.
 - If another tab saves a good colony meanwhile, the notice goes, and the button leads to that colony with no question. A tab that's already playing a colony goes on saving it, and so does one that comes back to it from a visit to the grown mound.
-- A save that's edited by hand may award itself goals, workers or crops, or leave a tile floating, so long as it can't make pellets or break the page. No pellet is fetched for or from a part that it cuts off from the surface, until the player joins it up. A floating tile falls in the next storm, and the warning counts it as held up by a tile that will fall.
+- A save that's edited by hand may award itself goals, workers or crops, or leave a tile floating, so long as it can't make pellets or break the page. No pellet is fetched for or from a part that it cuts off from the surface, until the player joins it up. An empty chamber there that no worker can get to holds up the planting of staler ones. A floating tile falls in the next storm, and the warning counts it as held up by a tile that will fall.
 
 ### Proved
 
