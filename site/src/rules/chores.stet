@@ -6,7 +6,8 @@ import ./works { Works, is_rained_off }
 pub type Job = rest | finish(Cell) | fetch(Cell) | deliver(Cell) | plant(Cell)
 
 pub data Chores {
-  to_plant: Cell?,
+  // These are the chambers that a planter may set out for, with the freshest first.
+  to_plant: List<Cell>,
   to_finish: Set<Cell> = Set(),
   // These are the sites that can take a pellet now.
   to_supply: Set<Cell> = Set(),
@@ -17,7 +18,7 @@ pub data Chores {
   demand: Int = 0,
 }
 
-pub fn survey(works: Works, reach: Int, is_raining: Bool, to_plant: Cell?) -> Chores {
+pub fn survey(works: Works, reach: Int, is_raining: Bool, take to_plant: List<Cell>) -> Chores {
   var chores = Chores { to_plant }
   for cell, _ in works.plans {
     is_workable = works.is_workable(cell, reach)
@@ -80,14 +81,14 @@ fn Chores.ration(edit self, works: Works, sites: [Cell]) {
 
 // Whether a worker who has come to a cell for a pellet may still take one.
 pub fn may_take_from(works: Works, cell: Cell, reach: Int, is_raining: Bool) -> Bool {
-  works.spare(cell) > 0 or survey(works, reach, is_raining, none).spare.has(cell)
+  works.spare(cell) > 0 or survey(works, reach, is_raining, []).spare.has(cell)
 }
 
 // Crosses off a job that a worker has taken.
 pub fn Chores.cross_off(edit self, job: Job) {
   match job {
     :rest => {}
-    :plant(_) => @to_plant = none
+    :plant(cell) => @to_plant.retain(chamber => chamber != cell)
     :finish(cell) => @to_finish.swap_remove(cell)
     :deliver(_) => @demand -= 1
     :fetch(cell) => {

@@ -9,6 +9,7 @@ import ./earth { Earth, Pellet, Tile }
 import ./gardens { Gardens }
 import ./grid { Cell, Side, cell_count, level_of, sky_rows }
 import ./maze { is_open }
+import ./planters
 import ./weather { Storm, Weather }
 import ./worker { Worker }
 import ./works { Works, is_habitable, queen_cell }
@@ -216,7 +217,8 @@ fn Colony.step(edit self, seconds: F64) {
   claim if @weather.is_raining() { @works.earth.has_same_mound_as(old @works.earth) }
 
   @work(seconds)
-  if @workers.any(worker => worker.is_done()) {
+  @plant()
+  if @workers.any(worker => worker.is_free()) {
     @let_pellets_fall()
     @hand_out_jobs()
   }
@@ -247,13 +249,12 @@ fn Colony.work(edit self, seconds: F64) {
   (reach, is_raining) = (@reach(), @weather.is_raining())
   for i in 0..@workers.size {
     invariant are_loads_held(@workers, @works.earth)
-    invariant planted_freshest_first(@works, @gardens, old self)
     invariant @works.is_sound() and @works.follows_plans_of(old @works, reach)
     invariant if is_raining { @works.earth.has_same_mound_as(old @works.earth) }
 
     @workers[i].advance(seconds, @works)
     if @workers[i].is_done() {
-      complete_job(edit @workers[i], edit @works, edit @gardens, @air.freshness, reach, is_raining)
+      complete_job(edit @workers[i], edit @works, reach, is_raining)
     }
   }
 
@@ -261,25 +262,10 @@ fn Colony.work(edit self, seconds: F64) {
 }
 
 // The plans may have changed since a worker set out, so each job checks that it's still wanted.
-fn complete_job(
-  edit worker: Worker,
-  edit works: Works,
-  edit gardens: Gardens,
-  freshness: [F64],
-  reach: Int,
-  is_raining: Bool,
-) {
-  proved require works.is_sound() and freshness.size == cell_count
+fn complete_job(edit worker: Worker, edit works: Works, reach: Int, is_raining: Bool) {
+  proved require works.is_sound()
   claim works.is_sound() and works.follows_plans_of(old works, reach)
   claim if is_raining { works.earth.has_same_mound_as(old works.earth) }
-
-  // A new crop is in the empty chamber that's freshest now, whichever was when the worker set out.
-  claim every cell: Cell {
-    gardens.crops.has(cell)
-      == ((old gardens).crops.has(cell)
-        or (old worker.job == :plant(cell)
-          and (old gardens).freshest_empty(old works.earth.tiles, freshness) == cell))
-  }
 
   // A pellet is lifted or set down only as this worker takes it or lets it go.
   claim every pellet: Pellet {
@@ -288,9 +274,8 @@ fn complete_job(
   }
 
   match worker.job {
-    :rest => {}
+    :rest | :plant(_) => {}
     :finish(cell) => works.finish(cell, reach, is_raining)
-    :plant(cell) => _ = gardens.plant(cell, works.earth.tiles, freshness)
     :fetch(cell) => if worker.load is none and may_take_from(works, cell, reach, is_raining) {
       worker.load = works.earth.pick_up(cell)
     }
@@ -303,6 +288,12 @@ fn complete_job(
   }
 }
 
+fn Colony.plant(edit self) {
+  planters.plant_in_turn(@workers, edit @gardens, @works.earth.tiles, @air.freshness)
+  planters.release(edit @workers, @gardens, @works.earth.tiles)
+  planters.make_room(edit @workers, @gardens, @works.earth.tiles, @air.freshness)
+}
+
 fn Colony.let_pellets_fall(edit self) {
   claim @works.earth.tiles == old @works.earth.tiles and identical(@works.plans, old @works.plans)
 
@@ -313,14 +304,14 @@ fn Colony.let_pellets_fall(edit self) {
 }
 
 fn Colony.hand_out_jobs(edit self) {
-  to_plant = @gardens.freshest_empty(@works.earth.tiles, @air.freshness)
+  to_plant = planters.chambers_to_offer(@workers, @gardens, @works.earth.tiles, @air.freshness)
   var chores = survey(@works, @reach(), @weather.is_raining(), to_plant)
   for worker in @workers {
-    if not worker.is_done() { chores.cross_off(worker.job) }
+    if not worker.is_free() { chores.cross_off(worker.job) }
   }
 
   for edit worker in @workers {
-    if worker.is_done() { worker.take_job(edit chores, @works, edit @rng) }
+    if worker.is_free() { worker.take_job(edit chores, @works, edit @rng) }
   }
 }
 
@@ -343,11 +334,13 @@ fn Colony.hatch(edit self) {
   @seconds_of_plenty = 0.0
 }
 
-// A worker that's carrying a pellet lives to put it down, or that pellet would be lost.
+// A worker that's carrying a pellet lives to put it down, or that pellet would be lost. A planter
+// lives to plant, or the others would have to wait for a second walk to its chamber.
 fn Colony.starve(edit self) {
   proved require @workers.size > founders
 
-  i = @workers.find_last_where(worker => worker.load is none) else return
+  i = @workers.find_last_where(worker => worker.load is none and not worker.is_planter())
+    else return
   _ = @workers.remove(i)
   @seconds_of_plenty = 0.0
 }

@@ -1,6 +1,7 @@
 import ./earth { Tile }
 import ./grid { is_underground, spot }
 import ./mounds
+import ./pits { five_pits, pit, with_pits }
 import ./scribbling { scribble }
 
 test "a colony that's left alone stays stuffy and small" {
@@ -105,6 +106,26 @@ test "a hungry colony loses a worker whose jaws are empty, or else nobody" {
     colony.feed(seconds_to_starve)
     expect colony.workers.size == 11 and colony.workers.all(worker => worker.load is not none)
   }
+}
+
+test "a hungry colony keeps its planters" {
+  var colony = with_pits(five_pits, 11)
+  colony.advance(0.1)
+  colony.workers.reverse()
+  expect colony.workers[10].is_planter()
+  colony.feed(seconds_to_starve)
+  expect colony.workers.size == 10 and colony.workers.count(worker => worker.is_planter()) == 5
+}
+
+test "a planter whose chamber becomes a tunnel takes other work, without walking on to it" {
+  var colony = with_pits([20], 10)
+  colony.advance(0.5)
+  expect colony.workers[0].job == :plant(pit(20))
+  colony.draw([pit(20)], :tunnel)
+  colony.works.finish(pit(20), colony.reach(), is_raining: false)
+  colony.draw(List.filled_by(11, i => pit(i - 20)), :tunnel)
+  colony.advance(1.5)
+  expect colony.workers[0].job is :finish(_)
 }
 
 test "a worker doesn't plant a chamber that another overtook while it walked" {

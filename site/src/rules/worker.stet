@@ -29,13 +29,20 @@ pub data Worker {
   route: List<Cell> = [],
   // How far it has got toward the next cell of its route, from 0 to 1.
   stride: F64 = 0.0,
-  // How long its job will still take, once it's there.
+  // How long its job will still take, once it's there. It goes on down while a planter waits.
   seconds_left: F64 = 0.0,
 }
 
 pub fn Worker.is_done(self) -> Bool { @route.is_empty() and @seconds_left <= 0.0 }
 
-pub fn Worker.share_of_job_left(self) -> F64 { @seconds_left / seconds_for(@job) }
+pub fn Worker.is_planter(self) -> Bool { @job is :plant(_) }
+
+// A planter that has done its part still has to wait for its chamber's turn.
+pub fn Worker.is_waiting(self) -> Bool { @is_done() and @job == :plant(@at) }
+pub fn Worker.is_free(self) -> Bool { @is_done() and not @is_planter() }
+
+pub fn Worker.seconds_waited(self) -> F64 { -@seconds_left }
+pub fn Worker.share_of_job_left(self) -> F64 { max(@seconds_left, 0.0) / seconds_for(@job) }
 
 // Walks or works for a while.
 pub fn Worker.advance(edit self, seconds: F64, works: Works) {
@@ -71,6 +78,13 @@ pub fn Worker.take_job(edit self, edit chores: Chores, works: Works, edit rng: R
   @seconds_left = seconds_for(job)
 }
 
+// It finishes the step that it's taking, and is then free.
+pub fn Worker.leave_job(edit self) {
+  @job = :rest
+  @route = if @route.last() is some(next) { [next] } else { [] }
+  @seconds_left = 0.0
+}
+
 fn Worker.choose(self, chores: Chores, works: Works) -> (Job, List<Cell>)? {
   if @load is not none {
     sites = if chores.to_supply.is_empty() { Set.of([heap_cell]) } else { chores.to_supply }
@@ -78,7 +92,7 @@ fn Worker.choose(self, chores: Chores, works: Works) -> (Job, List<Cell>)? {
     return (:deliver(trip.goal), trip.route)
   }
 
-  if chores.to_plant is some(chamber)
+  if chores.to_plant.first() is some(chamber)
       and nearest(works, @at, cell => cell == chamber) is some(trip) {
     return (:plant(chamber), trip.route)
   }

@@ -1,0 +1,73 @@
+// Who plants which chamber, and when. Many planters walk at once, but they plant in turn, from the
+// freshest chamber to the stalest.
+import ./earth { Tile }
+import ./gardens { Gardens }
+import ./grid { Cell, cell_count }
+import ./weather { seconds_per_day }
+import ./worker { Worker }
+
+pub fn has_planter(workers: [Worker], cell: Cell) -> Bool {
+  workers.any(worker => worker.job == :plant(cell))
+}
+
+// How many more planters may set out. Half of the colony is kept for the building.
+fn vacancies(workers: [Worker]) -> Int {
+  workers.size / 2 - workers.count(worker => worker.is_planter())
+}
+
+// The chambers that a planter may set out for now, with the freshest first.
+pub fn chambers_to_offer(
+  workers: [Worker],
+  gardens: Gardens,
+  tiles: [Tile],
+  freshness: [F64],
+) -> List<Cell> {
+  room = vacancies(workers)
+  if room <= 0 { return [] }
+  var chambers = List<Cell>()
+  for cell in 0..cell_count {
+    if gardens.is_empty_chamber(tiles, cell) and not has_planter(workers, cell) {
+      chambers.push(cell)
+    }
+  }
+
+  chambers.sort_by(cell => -freshness[cell])
+  chambers.truncate(room)
+  chambers
+}
+
+// Plants one chamber after another, for as long as the freshest has its planter waiting in it.
+pub fn plant_in_turn(workers: [Worker], edit gardens: Gardens, tiles: [Tile], freshness: [F64]) {
+  while gardens.freshest_empty(tiles, freshness) is some(cell) {
+    if not workers.any(worker => worker.at == cell and worker.is_waiting()) { return }
+    _ = gardens.plant(cell, tiles, freshness)
+  }
+}
+
+// Frees the planters whose chambers are planted or gone.
+pub fn release(edit workers: [Worker], gardens: Gardens, tiles: [Tile]) {
+  for edit worker in workers {
+    if worker.job is :plant(cell) and not gardens.is_empty_chamber(tiles, cell) {
+      worker.leave_job()
+    }
+  }
+}
+
+// If nobody may set out for the freshest chamber, one planter gives up, or they'd all wait for
+// ever.
+pub fn make_room(edit workers: [Worker], gardens: Gardens, tiles: [Tile], freshness: [F64]) {
+  if vacancies(workers) > 0 { return }
+  freshest = gardens.freshest_empty(tiles, freshness) else return
+  if has_planter(workers, freshest) { return }
+  if who_gives_up(workers, freshness) is some(i) { workers[i].leave_job() }
+}
+
+// The planter in the stalest air is furthest from its turn. But the air turns with the day, and
+// planters that all chased it might always come too late. So the one that has waited longest stays
+// for a whole day, to see if its turn comes round.
+fn who_gives_up(workers: [Worker], freshness: [F64]) -> Int? {
+  waiting = List.filled_by(workers.size, i => i).filter(i => workers[i].is_waiting())
+  longest = try waiting.max_by(i => workers[i].seconds_waited())
+  if workers[longest].seconds_waited() > seconds_per_day { return longest }
+  waiting.filter(i => i != longest).min_by(i => freshness[workers[i].at])
+}
