@@ -101,7 +101,22 @@ pub fn paint_worker(pen: Pen, worker: Worker, hours: F64) {
   pen.rotate(heading.y.atan2(heading.x))
   paint_termite(pen, (hours * 40.0 * worker.pace).sin())
   if worker.load is some(pellet) { lump(pen, point(0.27, 0.0), 0.12, pellet_color(pellet)) }
+  if worker.is_planter() { paint_tuft(pen, point(0.32, 0.0)) }
   pen.restore()
+}
+
+// A dark edge sets the tuft off from a pale termite, or a bright sky.
+fn paint_tuft(pen: Pen, at: Point) {
+  pen.begin_path()
+  add_oval(pen, at, 0.1, 0.1)
+  for puff in 0..5 {
+    angle = F64(puff) * 0.4 * pi
+    add_oval(pen, at + point(angle.cos(), angle.sin()) * 0.11, 0.07, 0.07)
+  }
+
+  stroke(pen, 0.04, "rgba(60,28,14,0.6)")
+  pen.fill_style = "#ffffff"
+  pen.fill()
 }
 
 // A worker is drawn from doorway to doorway. At its job, it leans in to the work and back again.

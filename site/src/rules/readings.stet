@@ -7,6 +7,7 @@ import ./gardens { workers_fed_by, workers_per_garden }
 import ./grid { Cell, Side, level_of, meters }
 import ./holdups { holdup_at }
 import ./maze { is_open }
+import ./planters { has_planter }
 import ./weather { Weather, exposure_of, soil_temperature }
 import ./works { queen_cell }
 
@@ -14,6 +15,7 @@ pub data Reading { title: Text, facts: List<Text> }
 
 pub fn read_cell(colony: Colony, cell: Cell) -> Reading {
   var reading = read_contents(colony, cell)
+  if has_planter(colony.workers, cell) { reading.facts.push("a worker will plant it") }
   if colony.at_risk().get(cell) is some(weakness) {
     reading.facts.push("the storm would take it: {weakness.reason}")
   }

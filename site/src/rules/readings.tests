@@ -1,5 +1,6 @@
 import ./grid { spot }
 import ./mounds
+import ./pits { nine_pits, pit, with_pits }
 
 test "a junction's reading lists each stream, and they add up" {
   colony = mounds.grown()
@@ -17,6 +18,19 @@ test "a chamber reads as empty until it's planted" {
   expect read_cell(colony, spot(1, -2)).title == "Empty chamber"
   colony.advance(10.0)
   expect read_cell(colony, spot(1, -2)).title == "Garden"
+}
+
+fn pits_promised(colony: Colony) -> List<Int> {
+  nine_pits.filter(across => read_cell(colony, pit(across)).facts.has("a worker will plant it"))
+}
+
+test "only a chamber that has a planter says so, under a plan too, and until it's planted" {
+  var colony = with_pits(nine_pits, 11)
+  colony.advance(0.5)
+  colony.draw([pit(4)], :tunnel)
+  expect pits_promised(colony) == [4, 6, 8, 10, 12]
+  colony.advance(20.5)
+  expect pits_promised(colony) == []
 }
 
 test "a tile that the next storm would take says why, days ahead, and under a plan too" {
