@@ -128,6 +128,16 @@ test "a planter gives up the stalest pit when one with no planter becomes the fr
   expect colony.gardens.crops.keys()[2..] == [20, 4, 6, 10, 12, 8, 14, 16, 18].map(pit)
 }
 
+test "the planter that has waited longest stays for a day, and is then the first to give up" {
+  (longest_wait, leaver) = each((47.0, 1), (49.0, 0))
+  var workers = List<Worker>()
+  for at, seconds in [longest_wait, 1.0, 2.0] {
+    workers.push(Worker { at, came_from: at, job: :plant(at), seconds_left: -seconds })
+  }
+
+  expect who_gives_up(workers, [0.1, 0.2, 0.3]) == leaver
+}
+
 test "every pit is planted, though the freshest air moves on faster than any worker can follow" {
   set_time_limit(120s)
   pits = [-20, 20, -18, 18, -16, 16, -14, 14, -12, 12, -10, 10]
