@@ -20,6 +20,7 @@ main {
   display: grid;
   grid-template:
     "stage panel" minmax(0, 1fr)
+    "notices panel" auto
     "caption panel" auto
     "tools panel" auto / minmax(0, 1fr) 21rem;
   height: 100dvh;
@@ -34,7 +35,8 @@ main {
 
 @media (max-width: 820px) {
   main {
-    grid-template: "stage" max(18rem, min(58svh, 120vw)) "caption" "tools" "panel" / minmax(0, 1fr);
+    grid-template:
+      "stage" max(18rem, min(58svh, 120vw)) "notices" "caption" "tools" "panel" / minmax(0, 1fr);
     height: auto;
   }
 

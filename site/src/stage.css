@@ -11,29 +11,35 @@ canvas {
   user-select: none;
 }
 
+/* They have a strip to themselves, whose height is fixed so that the picture doesn't jump. */
 .notices {
-  position: absolute;
-  inset: auto 0.75rem 0.6rem;
+  grid-area: notices;
   display: flex;
-  flex-wrap: wrap;
+  align-items: center;
   justify-content: center;
-  pointer-events: none;
+  height: 2.4rem;
+  margin: 0.25rem 0.2rem -0.35rem;
 }
 
 .notices p {
-  margin: 0.3rem 0.15rem 0;
+  margin: 0 0.15rem;
   padding: 0.35rem 0.9rem;
   border-radius: 1rem;
   background: var(--amber);
   color: var(--earth);
   font-size: 0.85rem;
   font-weight: 600;
+  line-height: 1.15;
+  text-align: center;
 }
 
-.report p { background: #cfe2f5 }
+.report p { min-width: 6rem; background: #cfe2f5 }
 
-/* Two notices fit on one row, so that they hide no more of the nest than one does. */
-@media (max-width: 820px) {
-  .notices { inset-inline: 0.2rem }
-  .notices:has(.report p) p { padding: 0.25rem 0.5rem; font-size: 0.75rem }
+/* Beside a report, the longest notice takes two lines here, and three on a phone. */
+@media (max-width: 1200px) {
+  .notices p { padding: 0.25rem 0.5rem; font-size: 0.75rem }
+}
+
+@media (max-width: 440px) {
+  .notices { height: 3.1rem }
 }

@@ -70,13 +70,13 @@ pub view Stage() {
       on.pointerleave={brush.leave(event)}
       on.keydown={brush.press_key(event)}
     ></canvas>
-    <div class="notices">
-      <div class="report" role="status">
-        if @report is some(words) { <p>{words}</p> }
-      </div>
-      <div class="standstill" role="status">
-        if @holdup is some(reason) { <p>{reason.advice}</p> }
-      </div>
+  </div>
+  <div class="notices">
+    <div class="report" role="status">
+      if @report is some(words) { <p>{words}</p> }
+    </div>
+    <div class="standstill" role="status">
+      if @holdup is some(reason) { <p>{reason.advice}</p> }
     </div>
   </div>
 }

@@ -1,12 +1,13 @@
-import test_tabs { BrowserTab, css, wait }
+import test_tabs { BrowserTab, css, open_tab, wait }
 import ./playing {
   caption_at, draw, having_built, ledger, new_colony, open_with, picture, pixel_in, pixel_of,
-  report, save_at,
+  report, save_at, time_shown,
 }
 import ./paint/shapes { corner_of }
 import ./rules/colony { Colony }
 import ./rules/grid { spot }
 import ./rules/mounds
+import ./rules/watching { run_until }
 
 with test_tabs
 
@@ -133,4 +134,56 @@ test "a mark goes once its tile is sheltered, and a plan isn't enough" {
   expect marked(tab, colony) == [(0, 4)]
   wait(10s)
   expect marked(tab, colony) == []
+}
+
+// The forecast and every tile are on the picture, so a notice that's below it covers none of them.
+fn expect_notices_in_the_clear(tab: BrowserTab, width: Int, height: Int) {
+  (canvas, strip) = (tab.bounding_box(picture()), tab.bounding_box(css(".notices")))
+  (left, right) = (tab.bounding_box(css(".report p")), tab.bounding_box(css(".standstill p")))
+  expect canvas.y + canvas.height <= strip.y and strip.y + strip.height <= F64(height)
+  expect 0.0 <= left.x and left.x + left.width <= right.x and right.x + right.width <= F64(width)
+  for notice in [left, right] {
+    expect strip.y <= notice.y and notice.y + notice.height <= strip.y + strip.height
+  }
+}
+
+test "the storm's report and the notice beside it neither cover the grown mound nor move it" {
+  set_time_limit(120s)
+  (width, height) = each((1280, 800), (320, 640))
+  tab = open_tab("/")
+  tab.resize(width, height)
+  tab.set_frame_rate(4)
+  tab.click("Triple speed")
+  wait(19500ms)
+  expect time_shown(tab) == "Day 3, 14:00" and report(tab) == "" and warning(tab) == ""
+  before = tab.bounding_box(picture())
+  wait(1250ms)
+  expect time_shown(tab) == "Day 3, 16:00" and tab.bounding_box(picture()) == before
+  expect report(tab) == "5 tiles fell in the storm."
+  expect warning(tab) == "Waiting for the rain to stop."
+  expect_notices_in_the_clear(tab, width, height)
+}
+
+test "the camera keeps still through the grown mound's first storm" {
+  size = each(point(944.0, 655.0), point(320.0, 371.0))
+  var colony = mounds.grown()
+  run_until(edit colony, 3, 14.0)
+  before = framing(colony, none, size)
+  run_until(edit colony, 3, 16.0)
+  expect framing(colony, none, size) == before
+}
+
+test "the longest notice fits beside a report, in a window of any width" {
+  set_time_limit(120s)
+  var colony = mounds.founding()
+  colony.draw([spot(0, 5)], :wall)
+  tab = open_with(save_at(colony, 3, 14.9))
+  tab.click("Triple speed")
+  wait(4500ms)
+  tab.click("Pause")
+  expect warning(tab).starts_with("The plan is above the workers' reach.")
+  for width in [320, 441, 821, 1201] {
+    tab.resize(width, 640)
+    expect_notices_in_the_clear(tab, width, 640)
+  }
 }
