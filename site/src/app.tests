@@ -51,6 +51,7 @@ test "the help opens and closes" {
   tab = new_colony()
   tab.click("How it works")
   expect tab.is_visible("Air needs a loop.") and tab.is_visible("Walls give shelter.")
+  expect tab.is_visible("Planters carry a white tuft.")
   tab.press("escape")
   expect not tab.is_visible("Air needs a loop.")
 }

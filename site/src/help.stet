@@ -35,6 +35,10 @@ view Rules() {
       " Each feeds up to four, if its air is fresh, and every four workers build one tile higher."
     </li>
     <li>
+      <b>"Planters carry a white tuft."</b>
+      " Each empty chamber gets its own, up to half of the colony at a time. The freshest chamber is planted first, so a planter that arrives early waits there for its turn."
+    </li>
+    <li>
       <b>"What goes up was dug."</b>
       " A tile of soil yields four pellets, and the spare ones wait on the heap."
     </li>
