@@ -58,6 +58,8 @@ pub type Colony {
   // The air's maze is the mound as it stands, so the claims about a draft are about that mound.
   claim @air.convection.draft.maze.tiles == @works.earth.tiles
   claim are_loads_held(@workers, @works.earth)
+  claim planters.share_no_chamber(@workers)
+  claim planters.carry_no_pellet(@workers)
   // Nothing is ever built on the queen's cell or the heap.
   claim @works.is_sound()
   // The clock only moves by `pass_time`, so no storm can be passed by.
@@ -158,6 +160,7 @@ pub fn Colony.advance(edit self, seconds: F64) {
   // Crops only come from a step's workers, so none can go round the claims on a step.
   claim never uses Gardens.new
   claim never uses Gardens.plant except [Colony.step]
+  claim never uses Gardens.plant except [Colony.plant]
 
   steps = (seconds / longest_step).ceil().to_int() else panic("a time is finite")
   for _ in 0..steps {
@@ -216,6 +219,13 @@ fn Colony.step(edit self, seconds: F64) {
   claim @works.follows_plans_of(old @works, 4 + (old @workers.size - 10) / 4)
   claim if @weather.is_raining() { @works.earth.has_same_mound_as(old @works.earth) }
 
+  // The planters never grow to more than half of the colony.
+  claim planters.head_count(@workers)
+    <= max(planters.head_count(old @workers), old @workers.size / 2)
+
+  // Every planter's chamber is still there, and still empty.
+  claim planters.have_empty_chambers(@workers, @gardens, @works.earth.tiles)
+
   @work(seconds)
   @plant()
   if @workers.any(worker => worker.is_free()) {
@@ -245,10 +255,12 @@ pub fn Colony.breathe(edit self, seconds: F64) {
 fn Colony.work(edit self, seconds: F64) {
   claim @works.follows_plans_of(old @works, old @reach())
   claim if @weather.is_raining() { @works.earth.has_same_mound_as(old @works.earth) }
+  claim planters.head_count(@workers) <= planters.head_count(old @workers)
 
   (reach, is_raining) = (@reach(), @weather.is_raining())
   for i in 0..@workers.size {
     invariant are_loads_held(@workers, @works.earth)
+    invariant planters.head_count(@workers) <= planters.head_count(old @workers)
     invariant @works.is_sound() and @works.follows_plans_of(old @works, reach)
     invariant if is_raining { @works.earth.has_same_mound_as(old @works.earth) }
 
@@ -289,6 +301,14 @@ fn complete_job(edit worker: Worker, edit works: Works, reach: Int, is_raining: 
 }
 
 fn Colony.plant(edit self) {
+  // A crop only appears where its planter is.
+  claim every cell, _ in @gardens.crops {
+    (old @gardens).crops.has(cell) or planters.is_attended(old @workers, cell)
+  }
+
+  claim planters.head_count(@workers) <= planters.head_count(old @workers)
+  claim planters.have_empty_chambers(@workers, @gardens, @works.earth.tiles)
+
   planters.plant_in_turn(@workers, edit @gardens, @works.earth.tiles, @air.freshness)
   planters.release(edit @workers, @gardens, @works.earth.tiles)
   planters.make_room(edit @workers, @gardens, @works.earth.tiles, @air.freshness)
@@ -304,6 +324,12 @@ fn Colony.let_pellets_fall(edit self) {
 }
 
 fn Colony.hand_out_jobs(edit self) {
+  proved require planters.have_empty_chambers(@workers, @gardens, @works.earth.tiles)
+
+  // A planter only sets out if that leaves at most half of the colony as planters.
+  claim planters.head_count(@workers) <= max(planters.head_count(old @workers), @workers.size / 2)
+  claim planters.have_empty_chambers(@workers, @gardens, @works.earth.tiles)
+
   to_plant = planters.chambers_to_offer(@workers, @gardens, @works.earth.tiles, @air.freshness)
   var chores = survey(@works, @reach(), @weather.is_raining(), to_plant)
   for worker in @workers {
@@ -311,6 +337,15 @@ fn Colony.hand_out_jobs(edit self) {
   }
 
   for edit worker in @workers {
+    invariant planters.head_count(@workers) + chores.to_plant.size
+      <= max(planters.head_count(old @workers), @workers.size / 2)
+    invariant planters.share_no_chamber(@workers) and planters.carry_no_pellet(@workers)
+    invariant planters.have_empty_chambers(@workers, @gardens, @works.earth.tiles)
+    invariant every cell in chores.to_plant {
+      @gardens.is_empty_chamber(@works.earth.tiles, cell)
+        and not planters.has_planter(@workers, cell)
+    }
+
     if worker.is_free() { worker.take_job(edit chores, @works, edit @rng) }
   }
 }

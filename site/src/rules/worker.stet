@@ -71,6 +71,14 @@ pub fn Worker.advance(edit self, seconds: F64, works: Works) {
 pub fn Worker.take_job(edit self, edit chores: Chores, works: Works, edit rng: Rng) {
   claim @load == old @load
 
+  // It only sets out with empty jaws, for a chamber that was on offer and no longer is.
+  claim if @job is :plant(cell) {
+    @load is none and (old chores).to_plant.has(cell) and not chores.to_plant.has(cell)
+  }
+
+  claim every cell in chores.to_plant { (old chores).to_plant.has(cell) }
+  claim chores.to_plant.size <= (old chores).to_plant.size - (if @is_planter() { 1 } else { 0 })
+
   (job, route) = @choose(chores, works) else (Job.rest, stroll(works, @at, edit rng))
   chores.cross_off(job)
   @job = job
