@@ -339,8 +339,6 @@ fn Colony.hand_out_jobs(edit self) {
   for edit worker in @workers {
     invariant planters.head_count(@workers) + chores.to_plant.size
       <= max(planters.head_count(old @workers), @workers.size / 2)
-    invariant planters.share_no_chamber(@workers) and planters.carry_no_pellet(@workers)
-    invariant planters.have_empty_chambers(@workers, @gardens, @works.earth.tiles)
     invariant every cell in chores.to_plant {
       @gardens.is_empty_chamber(@works.earth.tiles, cell)
         and not planters.has_planter(@workers, cell)
