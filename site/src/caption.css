@@ -14,6 +14,11 @@
 b { color: var(--cream) }
 
 /* A held-up plan on a tile that would fall takes three lines here. */
-@media (max-width: 880px) {
+@media (max-width: 1000px) {
   .caption { height: 3rem; font-size: 0.78rem }
+}
+
+/* With a planter too, it takes four on a phone. The picture has its own height there, so it may. */
+@media (max-width: 820px) {
+  .caption { height: auto; min-height: 3rem }
 }

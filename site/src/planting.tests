@@ -1,8 +1,10 @@
 // What the page shows of the planters.
-import test_tabs { BrowserTab, wait }
+import test_tabs { BrowserTab, css, wait }
 import ./paint/shapes { center_of, point }
 import ./playing { caption_in, figures, ledger, open_with, picture, pixel_in, save_at }
+import ./rules/blueprint
 import ./rules/colony { Colony }
+import ./rules/grid { spot }
 import ./rules/pits { five_pits, nine_pits, pit, with_pits }
 
 with test_tabs
@@ -49,4 +51,18 @@ test "planters hold white tufts while they wait for their turn, and not once the
   expect has_tuft(tab, colony, 4) and has_tuft(tab, colony, 6)
   wait(7s)
   expect not has_tuft(tab, colony, 4) and not has_tuft(tab, colony, 6)
+}
+
+test "a phone makes room for a chamber's longest caption, and the picture keeps still" {
+  set_time_limit(120s)
+  var colony =
+    Colony(blueprint.build("........#\n........g\n........o\n........o\n-\n#\n#\nooooooo"))
+  colony.draw([spot(4, 3)], :sky)
+  tab = open_with(save_at(colony, 1, 8.0))
+  tab.resize(320, 640)
+  wait(500ms)
+  (canvas, caption) = (tab.bounding_box(picture()), tab.bounding_box(css(".caption")))
+  expect caption_in(tab, colony, 4, 3).contains("first. · a worker will plant it · the storm")
+  expect tab.bounding_box(css(".caption")).height > caption.height
+  expect tab.bounding_box(picture()) == canvas
 }
