@@ -39,7 +39,8 @@ A chimney is a tunnel above the ground with sky beside it. A pocket of sky insid
 - **The freshest empty chamber is still planted first.** A crop only appears where its planter is, so one that arrives early waits there until no fresher chamber is empty. Of two that tie, the higher goes first, and then the one on the left.
 - All whose turn has come plant in the same moment. So once the last chamber is made and each has a planter, the lot takes no longer than the longest of their walks, plus three seconds.
 - If a chamber falls or becomes another tile, its planter goes back to other work. A plan alone doesn't call it off. A planter whose way is broken gives up too, and its chamber gets a planter afresh.
-- If the air changes, so that the freshest chamber has no planter and no more may set out, the planter that's waiting in the stalest air gives up to make room. The one that has waited longest is let off for a day, and after that is the first to go. So however the air turns through the day, every chamber is planted in the end.
+- If the air changes, so that the freshest chamber has no planter and no more may set out, the planter that's waiting in the stalest air gives up to make room. The one that has waited longest is let off for a day, and after that is the first to go. That keeps them from all chasing the air as it turns through the day. In a colony that came about by play, every chamber is planted in the end.
+- With far more chambers than planters it's slower, since each new crop changes which is freshest, and that one may need a new walk.
 - A planter doesn't starve, just as a carrier doesn't. If others do, the planters may be more than half for a while.
 - Planters carry a white tuft. Pointing at an empty chamber that has one adds "a worker will plant it", even under a plan.
 - Jobs aren't saved, so planters set out afresh after a reload.
@@ -94,7 +95,8 @@ These hold for every mound, after every step and every stroke. The claims are in
 |-|-|-|-|
 | Air entering a junction equals the air leaving it | It does so exactly, in every cell. What leaves one cell enters the next, and none passes through a wall of the mound as it now stands. Any part of the mound lets out as much as it lets in. | Still air would pass. That a loop turns at all is only tested. | draft, dead_ends, colony |
 | Dead ends get no draft | No air moves in any cell of a dead end. Nor does any go through a part's only way in, if that's one tile wide, whatever is behind it. | The proof takes "no loop" to mean that the part's walls are all in one piece. How a draft fades in a wider mouth is only tested. | dead_ends, maze |
-| Workers plant the freshest empty chamber first | A worker that arrives to plant does so exactly if its chamber is the freshest empty one at that moment, or the one chosen from a tie. No step plants a chamber while a fresher one stands empty. | That workers set out to plant is only tested. The grown mound and a restored save start with crops in place. | gardens, colony |
+| Workers plant the freshest empty chamber first | A chamber is only planted if it's the freshest empty one at that moment, or the one chosen from a tie. A step's planting goes on until none is left, or that chamber has no planter ready in it. No step plants a chamber while a fresher one stands empty. | That workers set out to plant, how long the lot takes, and that every chamber is planted in the end, are only tested. The grown mound and a restored save start with crops in place. | gardens, planters, colony |
+| Planters | No chamber has two planters, and no planter carries a pellet. A crop only appears in a chamber that has its own planter in it. After each step, every planter's chamber is still there and still empty. No step raises the number of planters to more than half of the workers that it began with. | Having no planters would pass. That they set out, which one gives up, and the tufts and captions, are only tested. | planters, colony, worker |
 | Every pellet in the mound was dug from below | Each pellet is in one place, and is out of the ground exactly when there's a hole where it came from. Nothing is built for free, every tile has all of its pellets, and dug = built in + carried + spare. A carried pellet has exactly one worker under it, and no worker holds any other. | How many pellets each tile takes, and that they get where they're going, are only tested. | earth, colony |
 | There are 10 to 150 workers | Hatching and starving never take a colony past those limits. | How many a garden feeds, and how fast they hatch and starve, are only tested. | colony |
 | Workers build what was planned | A stroke only changes the plans under it, and only asks for its own tile. Unless a storm takes it, a tile only changes to what was planned there. Nothing new is built above the workers' reach, and nothing at all on the queen's cell or the heap. | That a stroke does leave a plan, and that it gets finished, are only tested. A tile that's already above their reach can still be changed or taken down. | works, colony |
