@@ -12,8 +12,10 @@ test "the sky is bright by day and dark by night" {
   expect tab.color_at(picture(), 5.0, 5.0).b < 80
 }
 
+// The drops are far apart, so a shorter line may pass between them.
 fn blues_across_sky(tab: BrowserTab) -> List<Int> {
-  List.filled_by(200, x => Int(tab.color_at(picture(), F64(x), 20.0).b))
+  width = tab.bounding_box(picture()).width.floor().to_int_clamped()
+  List.filled_by(width, x => Int(tab.color_at(picture(), F64(x), 20.0).b))
 }
 
 // A streak is brighter than the sky on both sides of it, which a cloud's edge isn't.
