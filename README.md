@@ -89,29 +89,35 @@ A chimney is a tunnel above the ground with sky beside it. A pocket of sky insid
 
 ### Proved
 
-These hold for every mound, after every step and every stroke. The claims are in site/src/rules.
+The middle column holds for every mound. The claims are in site/src/rules. Three gaps are shared by many of the rules:
 
-| Rule | What's proved | Where the proof stops | Files |
+- **Most proofs say what can't happen, and not that anything gets done.** Still air, idle workers and a page that gave no warnings would all pass. That loops turn, that workers dig, build and plant, and that they finish, are only tested.
+- **What the page shows is only tested,** and so is that a drag or a key becomes the right stroke.
+- **A rule or a sentence marked † is proved only of the function that works it out.** That the game asks that function, gives it the right facts and uses its answer is only tested.
+
+| Rule | What's proved | What's only tested | Files |
 |-|-|-|-|
-| Air entering a junction equals the air leaving it | It does so exactly, in every cell. What leaves one cell enters the next, and none passes through a wall of the mound as it now stands. Any part of the mound lets out as much as it lets in. | Still air would pass. That a loop turns at all is only tested. | draft, dead_ends, colony |
-| Dead ends get no draft | No air moves in any cell of a dead end. Nor does any go through a part's only way in, if that's one tile wide, whatever is behind it. | The proof takes "no loop" to mean that the part's walls are all in one piece. How a draft fades in a wider mouth is only tested. | dead_ends, maze |
-| Workers plant the freshest empty chamber first | A chamber is only planted if it's the freshest empty one at that moment, or the one chosen from a tie. A step's planting goes on until none is left, or that chamber has no planter ready in it. No step plants a chamber while a fresher one stands empty. | That workers set out to plant, how long the lot takes, and that every chamber is planted in the end, are only tested. The grown mound and a restored save start with crops in place. | gardens, planters, colony |
-| Planters | No chamber has two planters, and no planter carries a pellet. A crop only appears in a chamber that has its own planter in it. After each step, every planter's chamber is still there and still empty. No step raises the number of planters to more than half of the workers that it began with. | Having no planters would pass. That they set out, which one gives up, and the tufts and captions, are only tested. | planters, colony, worker |
-| Every pellet in the mound was dug from below | Each pellet is in one place, and is out of the ground exactly when there's a hole where it came from. Nothing is built for free, every tile has all of its pellets, and dug = built in + carried + spare. A carried pellet has exactly one worker under it, and no worker holds any other. | How many pellets each tile takes, and that they get where they're going, are only tested. | earth, colony |
-| There are 10 to 150 workers | Hatching and starving never take a colony past those limits. | How many a garden feeds, and how fast they hatch and starve, are only tested. | colony |
-| Workers build what was planned | A stroke only changes the plans under it, and only asks for its own tile. Unless a storm takes it, a tile only changes to what was planned there. Nothing new is built above the workers' reach, and nothing at all on the queen's cell or the heap. | That a stroke does leave a plan, and that it gets finished, are only tested. A tile that's already above their reach can still be changed or taken down. | works, colony |
-| "Out of pellets" agrees with the ledger | A plan is only said to be out of pellets if the spare and carried ones together are too few to finish it. The work is only said to be at a standstill if that's so for every plan that lacks pellets and has a footing within reach, or else the rain is given as the reason and that plan is above the ground. | Saying nothing would pass. That the warning shows, and that the workers do use the last pellets and then rest, are only tested. | holdups |
-| Only a tunnel is a chimney | A cell counts as a chimney exactly if it's a tunnel above the ground, with sky or the picture's edge beside it. | What a chimney does to its air is only tested. | weather |
-| The chart shows a chimney's draft | Each sample is zero exactly if no chimney has a draft, and otherwise is the draft of one that has. | Which chimney it follows, and whether it shows up or down, are only tested. | breaths |
-| A storm takes exactly the tiles in the warning | When the clock passes a storm's hour, the tiles in the warning become sky, and no other changes. At any other time, the clock changes no tile. Those hours are 15:00 on every third day. | Which side it comes from, and that the page counts, marks and explains those tiles, are only tested. So is that a storm strikes once through reloads and two tabs. | colony, weather |
-| What falls | A tile breaks exactly if the rules above say so, and for the reason given. Any other that falls isn't on the ground, and touches no tile that stands. None falls below the ground, and no piece is left floating. | | damage |
-| A storm makes and destroys no pellet | The same pellets are out of the ground after it, and the workers and their loads are as they were. The rules for pellets and air above still hold, so no air moves through a fallen tile, or in a dead end that it leaves. | Where the pellets land is only tested. | colony, earth |
-| Repairs | After a storm, each cell is, or is planned to be, just what it was going to be before. Workers change no tile above the ground from 15:00 to 21:00 on a storm's day, and a plan is held up by the rain exactly if it's above the ground then. | That the other work goes on in the rain, and that repairs get finished, are only tested. | works, colony, holdups |
-| A reload keeps the colony | If a save is restored, it has the goals, time, number of workers, walls, tunnels and garden chambers that were saved. | It's only tested that the game's own saves are accepted, that they keep plans, crops, pellets and freshness, and that they get to the browser's storage and back. | saved |
+| Air entering a junction equals the air leaving it | It does so exactly, in every cell. What leaves one cell enters the next, and none passes through a wall. Any part of the mound lets out as much as it lets in. | The draft's strength and direction. | draft, dead_ends, colony |
+| Dead ends get no draft | No air moves in any cell of a dead end. For the proof, "no loop" means that its walls are all in one piece. Nor does air go through any part's only way in, if that's one tile wide, whatever is behind it. | How a draft fades in a wider mouth. | dead_ends, maze |
+| Workers plant the freshest empty chamber first | No chamber is planted while a fresher one stands empty. A planter that's ready in its chamber doesn't wait once its turn has come.† The grown mound and a restored save start with their crops in place. | Which of two that tie goes first, how long planting takes, and that every chamber is planted in the end. | gardens, planters, colony |
+| Planters | No chamber has two planters, and no planter carries a pellet. A crop only appears in a chamber that has its own planter in it. No planter is left with a chamber that's gone or planted. Their number never rises to more than half of the workers. | That each chamber gets one, and which one gives up. | planters, colony, worker |
+| Every pellet in the mound was dug from below | Each pellet is in one place, and is out of the ground exactly when there's a hole where it came from. Every wall, and every tile above the ground, is made of pellets, and has all of them. A carried pellet has exactly one worker under it, and no worker holds any other. The ledger adds up: dug = built in + carried + spare. | How many pellets each tile takes, and that each of the ledger's four figures is the true count. | earth, colony |
+| There are 10 to 150 workers | Hatching and starving never take a colony past those limits. | How many a garden feeds, and how fast they hatch and starve. | colony |
+| Workers build what was planned | A stroke only changes the plans under it, and never asks for another tile than its own.† Unless a storm takes it, a tile only changes to what was planned there. Nothing is built on the queen's cell or the heap, and nothing new above the workers' reach. A tile that's already up there can still be changed or taken down. | That a stroke does leave a plan. | works, colony |
+| "Out of pellets" agrees with the ledger | A plan's caption only says so if the ledger's spare and carried pellets together are too few to finish it.† The notice never says that work has stopped while there are enough for a plan that needs them, if it's in reach, has a footing and isn't out in the rain.† | That the notice gives the right reason, and that workers use the last pellets and then rest. | holdups |
+| Only a tunnel is a chimney | A cell counts as a chimney exactly if it's a tunnel above the ground, with sky or the grid's edge beside it.† | What a chimney does to its air. | weather |
+| The chart shows a chimney's draft † | A new sample is zero exactly if no chimney has a draft. Otherwise it's the draft of one that has. | Which chimney it follows, and whether it shows up or down. | breaths |
+| A storm takes exactly the tiles in the warning | At 15:00 on every third day, the tiles in the warning become sky, and the storm changes no other. None strikes at any other time. | Which side it comes from, and that it strikes just once through reloads and two tabs. | colony, weather |
+| What falls † | A tile breaks exactly if [the rules for storms](#storms) say so, and for the reason given. Any other only falls if it's off the ground and touches no tile that stands. None falls below the ground, and no piece is left floating. | That the warning, and so the storm, takes these tiles. | damage |
+| A storm makes and destroys no pellet | The same pellets are out of the ground after it, and the workers and their loads are as they were. The rules above for pellets and air still hold. | Where the pellets land. | colony, earth |
+| Repairs | After a storm, each cell is, or is planned to be, just what it was going to be before. Workers change no tile above the ground from 15:00 to 21:00 on a storm's day. A plan is said to be waiting for the rain exactly if it's above the ground then.† | That the other work goes on in the rain. | works, colony, holdups |
+| A reload keeps the colony | If a save is restored, it has the goals, time, number of workers, walls, tunnels and garden chambers that were saved. | That the game's own saves are accepted, that they keep plans, crops, pellets and freshness, and that they get to the browser's storage and back. | saved |
 
-One more claim, in site/src/app.stet, covers the whole page: a new colony is only started after the player has said yes to a question, or the page's check for a save that can't be opened has found none. That the check is right, and that nothing else alters such a save, are only tested.
+Nothing proves that the browser keeps the newest save. [REVIEWS.md](REVIEWS.md) has a case where the Back button puts an older one over it.
 
-The proofs say nothing about a call that panics or never ends. The page's claim assumes that a page behaves as Stet's experimental model says, and the others assume nothing more.
+One more claim, in site/src/app.stet, guards a save that can't be opened. A new colony is only started if the player has said yes to a question, or the page has checked for such a save and found none. That the check is right, and that nothing else alters such a save, are only tested. So is that a good save isn't replaced without asking.
+
+The proofs say nothing about a call that panics or never ends. The claim in app.stet assumes that a page behaves as Stet's experimental model says, and the others assume nothing more.
 
 ### Checked as the game runs
 
@@ -120,7 +126,7 @@ The proofs say nothing about a call that panics or never ends. The page's claim 
 
 ### Only tested
 
-Besides the third column above: the draft's strength and direction, that a loop doesn't stir one that it shares no air with, how air freshens and goes stale, the workers' routes, that workers leave nothing floating, the other reasons why work is held up, when the goals are met and that they can be, that the grown mound recovers from its storms, two tabs sharing a colony, that the camera keeps every plan in view, and what the page shows. A slow model checks what storms take from random mounds. A plain flood fill over random tunnels also checks where air can move, and random games are saved and restored after each stroke. Others are played until the work stops, and checked against the ledger.
+Besides what's listed above: that a loop doesn't stir one that it shares no air with, how air freshens and goes stale, the workers' routes, that workers leave nothing floating, the other reasons why work is held up, when the goals are met and that they can be, that the grown mound recovers from its storms, two tabs sharing a colony, and that the camera keeps every plan in view. A slow model checks what storms take from random mounds. A plain flood fill over random tunnels also checks where air can move, and random games are saved and restored after each stroke. Others are played until the work stops, and checked against the ledger.
 
 ## Where the brief was silent
 
