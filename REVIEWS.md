@@ -38,3 +38,63 @@ These are gaps that README.md or an earlier closing note already names. I tried 
 - **Ten hand-edited saves,** with extreme numbers, repeated entries, invented pellets and a plan on every cell. None made pellets or broke the page.
 
 I didn't try a touch screen, or any other browser.
+
+## 2027-01-08, of a8e07cf
+
+Four bugs, all seen in Chromium with the site from `stet build`. None loses a save or breaks a proved rule. The code hasn't changed since the review above, so its Back bug is still open.
+
+### Bug 1: on a phone held sideways, a swipe can't reach the tools
+
+**Input.** Open the page on an emulated touch screen of 800 by 280, which is about what a phone 360 wide has left under its address bar. Swipe up.
+
+**Right answer.** The player can get to the tools and to **Start your own colony**, or can at least see that they're there.
+
+**What it did.** The picture filled the window, with no tool, caption or Start button in sight. Swipes at the left, middle and right didn't scroll at all. In the player's own colony, the swipe drew a tunnel up through the mound's wall, and the workers built it. Only a swipe that began on the small clock moved the page, by 19 pixels. It was stuck at 740 and 640 by 280 too, and at 800 by 300. At 800 by 320, a swipe from the bottom edge scrolled.
+
+### Bug 2: the ground and the mound vanish when the browser's graphics restart
+
+**Input.** Run Chromium with an accelerated canvas (`--use-angle=swiftshader --enable-unsafe-swiftshader --ignore-gpu-blocklist --enable-gpu-rasterization`). Press **Start your own colony**, and then restart the GPU process with DevTools' `Browser.crashGpuProcess`. That stands in for a graphics driver's reset. The canvas gets `contextlost`, and then `contextrestored`.
+
+**Right answer.** The whole picture comes back once the canvas is restored.
+
+**What it did.** The sky, workers and fungus came back, but the soil, walls and tunnels didn't. The termites walked in the dark, with the sun showing underground. It happened in all 4 tries, and was still so after 30 seconds. Building a tile, resizing the window or reloading brought them back.
+
+### Bug 3: a reload can cost the seventh goal
+
+**Input.** A save with six goals met and 10 workers, at 09:00 on day 3, which I wrote by hand. Its mound is one plain loop. Columns count from the queen's, and level 1 stands on the ground.
+
+- Tunnels in columns 0 and 2, from level -2 to 18, joined by a tunnel in column 1 at levels -2 and 18.
+- Walls in column 1 at levels 1 to 17, in column -1 at levels 8 to 18, and in column 3 at levels 5 to 18.
+- To pay for it, a tunnel in column 0 at level -3, and right across at levels -4 to -6.
+
+Reload at about 14:30, and wait for the storm.
+
+**Right answer.** "Every goal is met", as in all 3 runs with no reload, where the top read "draft 1 in, 1 out" as the storm came. README.md says "a reload can't cost the seventh goal".
+
+**What it did.** In all 3 runs, the top read "no draft", and the page said "The mound held." but stayed on Goal 7 of 7. It takes a very faint draft. Run through the rules alone, a reload cost the goal in 6 of 1,254 pairs of a plain loop and a storm, and in 2 it won a goal that wasn't earned.
+
+### Bug 4: a plan that's stuck for pellets says "The workers will see to it."
+
+**Input.** In a new colony, draw Tunnel in column 3 at level 1, Wall in column 4 at levels 1 to 3, and Tunnel on top of that at level 4. When the work stops, at 28 = 26 + 0 + 2, point at the top tunnel.
+
+**Right answer.** "Out of pellets", or at least no promise. It can only stand on the third wall, which the two spare pellets can't finish. With none to spare, such a plan does say "Out of pellets".
+
+**What it did.** It said "Planned tunnel · The workers will see to it.", and still did on day 3, with nothing more built. The wall under it and the notice both said "Out of pellets".
+
+### For the owner to decide
+
+1. **Should a finger be able to read a tile without drawing on it?** The caption says "Point at a tunnel to read its air", but on a touch screen every touch draws. With the starting tool, one tap on a garden turned it into a tunnel within 4 seconds, and its crop was lost. A pinch to zoom drew four tunnels, and didn't zoom.
+2. **Should a tab that follows another show the draft?** While the running tab read "22 °C · draft 23 in, 23 out" in a chimney, its follower read "27 °C · no draft" there, and "No chimney is drawing." README.md only says that the draft starts afresh after a reload.
+
+### What I tried
+
+I looked where the review above didn't. Apart from what's listed, these were fine.
+
+- **Touch,** emulated: taps, swipes, a pinch, and turning the phone, in nine sizes of window.
+- **The browser:** storage blocked altogether, windows down to 150 high, double clicks on the Start and Back buttons, and a held Shift and arrow with Erase. Over 11 days of the grown mound at triple speed, memory stayed near 7 MB.
+- **Keys:** Caps Lock, the number pad and shifted digits work. P does nothing on a Russian layout, which I don't count.
+- **Two tabs:** visiting the grown mound from the follower, and canceling or accepting **Start over** there.
+- **Reloads before a storm,** in the 1,254 cases above and in 500 random towers with rooms, of which one more lost the goal.
+- **600 random games with scarce pellets.** In all 468 that came to rest with plans left, the rules gave a reason for the notice.
+
+I didn't try a real phone, a screen reader, or any other browser.
