@@ -311,3 +311,36 @@ test "a second tab doesn't meet the storm again, whether it opens just before or
   expect report(second) == ""
   expect_one_strike(second)
 }
+
+// It has fewer goals than `good_save`, and an earlier clock than any colony that has been played.
+fn restarted_save() -> Text { json.encode(Saved.of(mounds.founding())) }
+
+type Deed = come_back | play_on | draw_tile | pause | change_mound | close
+
+test "whatever a page does after missing a save, it doesn't put its own colony over that one" {
+  set_time_limit(120s)
+  (state, deed) = (each("running", "paused", "visiting"), each(Deed.all))
+  tab = open_with(good_save())
+  wait(500ms)
+  if state == "paused" { tab.click("Pause") }
+  if state == "visiting" { tab.click("Grown mound") }
+  if deed == :come_back { tab.hide() }
+  tab.store(:local, "colony", restarted_save(), is_heard: false)
+  match deed {
+    :come_back => tab.show()
+    :play_on => wait(3s)
+    :draw_tile => draw(tab, [(4, -4)])
+    :pause => tab.click("Pause")
+    :change_mound =>
+      tab.click(if state == "visiting" { "Back to your colony" } else { "Grown mound" })
+    :close => tab.reload()
+  }
+
+  wait(500ms)
+  saved = json.decode<Saved>(tab.stored(:local, "colony") else "").restore()
+  expect saved?.goals_met == 0
+  if deed == :come_back {
+    if state == "visiting" { tab.click("Back to your colony") }
+    expect tab.is_visible("Goal 1 of 7")
+  }
+}
