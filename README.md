@@ -113,7 +113,7 @@ The middle column holds for every mound. The claims are in site/src/rules. Three
 | Repairs | After a storm, each cell is, or is planned to be, just what it was going to be before. Workers change no tile above the ground from 15:00 to 21:00 on a storm's day. A plan is said to be waiting for the rain exactly if it's above the ground then.† | That the other work goes on in the rain. | works, colony, holdups |
 | A reload keeps the colony | If a save is restored, it has the goals, time, number of workers, walls, tunnels and garden chambers that were saved. | That the game's own saves are accepted, that they keep plans, crops, pellets and freshness, and that they get to the browser's storage and back. | saved |
 
-Nothing proves that the browser keeps the newest save. [REVIEWS.md](REVIEWS.md) has a case where the Back button puts an older one over it.
+That the newest save is kept, through Back and other tabs, is only tested.
 
 One more claim, in site/src/app.stet, guards a save that can't be opened. A new colony is only started if the player has said yes to a question, or the page has checked for such a save and found none. That the check is right, and that nothing else alters such a save, are only tested. So is that a good save isn't replaced without asking.
 
@@ -136,6 +136,7 @@ Besides what's listed above: that a loop doesn't stir one that it shares no air 
 - A garden feeds up to 4 workers, and every 4 workers reach one tile higher. Unfed workers die off slowly. There are never fewer than 10, or more than 150.
 - The colony is saved every three seconds, and at each stroke or pause, and when the page is hidden or closed. After a reload, pellets that were being carried are on the heap, and the draft and its chart start afresh. In the last hour before a storm the draft gets a head start, so that a reload can't cost the seventh goal.
 - If the colony is open in two tabs, one pauses and follows the other. Unpausing it makes it the one that runs.
+- A page that you come back to, by Back or otherwise, shows the colony that was saved last, even if that one was started over. If another page saved it, this one is paused and says so, as a follower is, even if the other has since closed. A page looks for a save that it has missed before it makes any of its own.
 
 ## The code
 

@@ -61,7 +61,8 @@ fn resume() {
 pub fn toggle_fast() { @is_fast = not @is_fast }
 
 pub fn advance(seconds: F64) {
-  if @is_paused { return }
+  // One last frame can come after the page has been hidden, and saved.
+  if @is_paused or not Window.is_visible() { return }
   storm = @colony.weather.next_storm()
   @colony.advance(if @is_fast { 3.0 * seconds } else { seconds })
 
@@ -132,7 +133,11 @@ fn agrees_to_replace() -> Bool {
   )
 }
 
-pub fn start_over() { show(mounds.founding()) }
+// The player has agreed to lose their colony, so a save that this page has missed doesn't stop it.
+pub fn start_over() {
+  _ = catch_up()
+  show(mounds.founding())
+}
 
 fn show(take next: Colony) {
   @colony = next
@@ -144,16 +149,24 @@ fn show(take next: Colony) {
 fn saved_colony() -> Colony? { @store.value?.restore() }
 
 fn save() {
-  if @is_visiting { return }
+  if @is_visiting or catch_up() { return }
   @store.set(Saved.of(@colony))
   @unsaved_seconds = 0.0
+}
+
+// A page that's frozen, or waiting for Back, doesn't hear other tabs' saves. If it has missed a
+// colony, this has it follow that one, and returns true.
+fn catch_up() -> Bool {
+  known = @store.found
+  @store.read_again()
+  @store.found != known and saved_colony() is not none
 }
 
 // A hidden tab may be closed without warning. One that's following another has nothing to add.
 task save_on_leaving {
   loop {
     await Window.wait_for(["visibilitychange", "pagehide"])
-    if @unsaved_seconds > 0.0 { save() }
+    if not catch_up() and @unsaved_seconds > 0.0 { save() }
   }
 }
 

@@ -344,3 +344,29 @@ test "whatever a page does after missing a save, it doesn't put its own colony o
     expect tab.is_visible("Goal 1 of 7")
   }
 }
+
+test "starting over replaces even a save that the page has missed" {
+  tab = new_colony()
+  tab.click("Start over")
+  tab.store(:local, "colony", good_save(), is_heard: false)
+  tab.click("Abandon it")
+  tab.reload()
+  expect tab.is_visible("Goal 1 of 7")
+}
+
+test "a page that has missed no colony runs on when it comes back, even if it couldn't save" {
+  set_time_limit(120s)
+  tab = new_colony()
+  is_full = each(false, true)
+  tab.set_storage_full(is_full)
+  draw(tab, [(4, -4)])
+  tab.hide()
+  if not is_full {
+    tab.store(:local, "colony", each(none, some(refused_save())), is_heard: false)
+  }
+
+  tab.show()
+  wait(4s)
+  expect tab.attribute("Pause", "aria-pressed") == "false"
+  expect names_at(tab, [(4, -4)]) == ["Planned tunnel"]
+}
