@@ -21,6 +21,16 @@ pub fn new_colony() -> BrowserTab {
   tab
 }
 
+// Opens the page on a touch screen, where it shows the grown mound.
+pub fn open_phone(width: Int, height: Int) -> BrowserTab {
+  tab = open_blank_tab()
+  tab.add_touch_screen()
+  tab.visit("/")
+  tab.resize(width, height)
+  tab.set_frame_rate(4)
+  tab
+}
+
 // Opens the page on some saved text.
 pub fn open_with(text: Str) -> BrowserTab {
   tab = open_blank_tab()
@@ -76,10 +86,12 @@ pub fn draw(tab: BrowserTab, cells: [(Int, Int)]) {
   tab.pointer_up()
 }
 
+pub fn caption(tab: BrowserTab) -> Text { tab.texts(css(".caption")).join("") }
+
 // What the caption says when the pointer is on a cell.
 pub fn caption_at(tab: BrowserTab, across: Int, level: Int) -> Text {
   point_at(tab, across, level)
-  tab.texts(css(".caption")).join("")
+  caption(tab)
 }
 
 // Where a point is on the canvas, once the camera has framed a colony.
@@ -92,7 +104,7 @@ pub fn pixel_in(tab: BrowserTab, colony: Colony, at: Point) -> Point {
 pub fn caption_in(tab: BrowserTab, colony: Colony, across: Int, level: Int) -> Text {
   pixel = pixel_in(tab, colony, center_of(spot(across, level)))
   tab.point_at(picture(), pixel.x, pixel.y)
-  tab.texts(css(".caption")).join("")
+  caption(tab)
 }
 
 // The first part of the caption for each of some cells.
