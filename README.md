@@ -14,6 +14,7 @@ A first visit opens on a grown mound, which you can draw on freely. Press **Star
 
 - Choose a tool (keys 1 to 4), and drag on the picture. Escape drops a line that's half drawn. With the focus on the picture, the arrow keys and Enter draw too.
 - Point at a tunnel to read its air, or at a wall to see where its pellets were dug.
+- On a touch screen, [tap a tile to read it](#touch), and tap it again to draw there.
 - A worker with a white tuft of fungus is on its way to plant a chamber, or is waiting its turn there.
 - Wisps are mint where the air is fresh, and pink where it's stale.
 - The next storm is forecast by the clock. Shelter what it would take with walls.
@@ -79,6 +80,13 @@ A chimney is a tunnel above the ground with sky beside it. A pocket of sky insid
 - If the workers can get at a plan, and it isn't out in the rain, the work only stops short of it when the ledger's spare pellets, wherever they lie, are too few to finish it. That goes for a plan that's drawn later, too.
 - The workers choose which plans to finish. While there's digging or taking down to do, pellets go to the nearest site. After that they go to the tiles that lack least, and are taken off any half-built tile that can't be finished.
 - Once nothing more can be finished, what's left is carried to the heap, and the work comes to rest.
+
+### Touch
+
+- A finger's tap, which stays within one tile, only reads that tile. The caption adds "tap again to draw". As in any line, a slight wobble over the tile's edge doesn't count as leaving it.
+- If the next touch on the picture is a tap on the same tile, it draws there. After that, a tap only reads again. Choosing a tool in between is fine, but changing mounds or starting over forgets the first tap.
+- A drag over two or more tiles draws at once. If a second finger lands on the picture, the line is dropped, and no finger draws until they've all lifted.
+- A mouse or a pen draws with its first click, and a stray finger doesn't drop its line.
 
 ### A save that can't be opened
 

@@ -1,4 +1,5 @@
 // The player's tool, where they're pointing it, and what they've drawn but not yet let go of.
+import browser
 import ./game
 import ./paint/camera { Camera }
 import ./paint/shapes { point }
@@ -18,8 +19,23 @@ pub var tool = Tool.tunnel
 pub var cursor: Cell? = none
 pub var line: Stroke? = none
 
-// The finger or mouse that's drawing the line. Others are ignored until it lets go.
+// The finger or mouse that's drawing the line. No other can start one until it lets go.
 var pointer_id = 0
+
+// All the fingers that are on the picture.
+var fingers = Set<Int>()
+
+// A finger can't point without touching, so its first tap on a cell only reads it.
+pub var is_only_reading = false
+
+// The cell that the last touch read, where the next one would draw.
+pub var tapped: Cell? = none
+
+task forget_tap {
+  restart on game.mounds_shown
+
+  @tapped = none
+}
 
 // The camera only follows the keyboard's cursor, since it would slide away under a pointer's.
 var is_using_keys = false
@@ -28,11 +44,30 @@ pub live keyboard_cursor: Cell? = if @is_using_keys { @cursor } else { none }
 pub fn choose(choice: Tool) { @tool = choice }
 
 pub fn press(event: PointerEvent, camera: Camera) {
+  last_tapped = if event.touch { @tapped.take() } else { none }
+  if event.touch {
+    add_finger(event)
+    if @fingers.size > 1 {
+      if @fingers.has(@pointer_id) { cancel() }
+      return
+    }
+  }
+
   if event.button != 0 or (@line is not none and event.id != @pointer_id) { return }
   @cursor = camera.cell_under(point(event.x, event.y))
   @line = @cursor.map(cell => Stroke(cell))
   @pointer_id = event.id
+  @is_only_reading = event.touch and @cursor != last_tapped
   @is_using_keys = false
+}
+
+fn add_finger(event: PointerEvent) {
+  // No other is on the screen then, though one may have lifted unheard while the page was away.
+  if browser.event_of(event.handle)?.as<browser.PointerEvent>()?.is_primary == true {
+    @fingers.clear()
+  }
+
+  @fingers.add(event.id)
 }
 
 pub fn drag(event: PointerEvent, camera: Camera) {
@@ -41,6 +76,7 @@ pub fn drag(event: PointerEvent, camera: Camera) {
     if event.id != @pointer_id { return }
     at = camera.point_under(pixel)
     drawn.extend_to(at.x, at.y)
+    if drawn.cells.size > 1 { @is_only_reading = false }
   }
 
   @cursor = if @line is some(drawn) { drawn.tip() } else { camera.cell_under(pixel) }
@@ -48,14 +84,16 @@ pub fn drag(event: PointerEvent, camera: Camera) {
 }
 
 pub fn release(event: PointerEvent) {
+  _ = @fingers.swap_remove(event.id)
   if event.id != @pointer_id { return }
   drawn = @line.take() else return
-  game.plan(drawn.cells, @tool.tile)
+  if @is_only_reading { @tapped = drawn.tip() } else { game.plan(drawn.cells, @tool.tile) }
 }
 
 pub fn cancel() { @line = none }
 
 pub fn interrupt(event: PointerEvent) {
+  _ = @fingers.swap_remove(event.id)
   if event.id == @pointer_id { cancel() }
 }
 

@@ -24,6 +24,9 @@ pub var wisps = Wisps()
 pub var is_paused = false
 pub var is_fast = false
 
+// This goes up each time that the player changes mounds, or starts over.
+pub var mounds_shown = 0
+
 pub live at_risk = @colony.at_risk()
 
 // While the player visits the grown mound, any colony that they've played in this tab waits here.
@@ -141,6 +144,7 @@ pub fn start_over() {
 
 fn show(take next: Colony) {
   @colony = next
+  @mounds_shown += 1
   @wisps = Wisps()
   save()
   resume()

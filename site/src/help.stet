@@ -11,6 +11,9 @@ pub view Help() {
     <dialog.Dialog aria-label="How a mound breathes" on.close={@is_open = false}>
       <h3 tabindex="-1" autofocus>"How a mound breathes"</h3>
       <Rules/>
+      <p>
+        "On a touch screen, tap a tile to read it, and tap it again to draw there. A drag draws at once, and a second finger drops the line."
+      </p>
       <shortcuts.Sheet commands={commands.all}/>
       <p>
         "With the focus on the picture, the arrow keys move the cursor. Press Enter to draw a tile, or hold Shift to draw as you go."

@@ -43,7 +43,7 @@ fn paint_marks(pen: Pen) {
   }
 
   marks.paint_plans(pen, game.colony.works.plans, 0.95)
-  if brush.line is some(line) {
+  if brush.line is some(line) and not brush.is_only_reading {
     marks.paint_plans(pen, Map.of(line.cells, cell => (cell, tile)), 1.0)
   }
 
