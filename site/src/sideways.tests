@@ -1,6 +1,13 @@
 // The page on a phone that's held sideways.
 import test_tabs { BoundingBox, BrowserTab, css, wait }
-import ./playing { ledger, open_phone, picture, report, time_shown }
+import ./paint/shapes { center_of }
+import ./playing {
+  caption, ledger, open_phone, open_with, picture, pixel_in, report, save_at, time_shown,
+}
+import ./rules/blueprint
+import ./rules/colony { Colony }
+import ./rules/grid { spot }
+import ./rules/mounds
 
 with test_tabs
 
@@ -61,4 +68,58 @@ test "the grown mound's report and notice can be read, and don't move the pictur
   for notice in tab.bounding_boxes(css(".notices p")) {
     expect is_inside(notice, window_of(width, height)) and not notice.overlaps(before)
   }
+}
+
+// Each part is whole and in the clear, and the picture has its share, at every size in the range.
+fn expect_room_for_all(tab: BrowserTab) {
+  for width in [640, 700, 760, 820, 821, 880, 932] {
+    for height in [280, 330, 380, 430] {
+      tab.resize(width, height)
+      expect tab.bounding_box(picture()).height >= 0.6 * F64(height)
+      parts = tab.bounding_boxes(css("canvas, .notices, .caption, .toolbar button, aside"))
+      for i, part in parts {
+        expect is_inside(part, window_of(width, height))
+        expect not parts[..i].any(other => other.overlaps(part))
+      }
+
+      for strip in [".notices", ".caption"] {
+        outline = tab.bounding_box(css(strip))
+        expect tab.bounding_boxes(css("{strip}, {strip} *")).all(words => is_inside(words, outline))
+      }
+
+      expect not tab.overflows_horizontally(css("html, aside"))
+    }
+  }
+}
+
+test "the longest notice fits beside a report, in any sideways window" {
+  set_time_limit(120s)
+  var colony = mounds.founding()
+  colony.draw([spot(0, 5)], :wall)
+  tab = open_with(save_at(colony, 3, 14.9))
+  tab.click("Triple speed")
+  wait(4500ms)
+  tab.click("Pause")
+  expect report(tab) != "" and tab.has_text(css(".standstill"), "above the workers' reach")
+  expect_room_for_all(tab)
+}
+
+test "the longest caption fits, in any sideways window" {
+  set_time_limit(120s)
+  var colony = Colony(blueprint.build("#....\ng....\no....\n-----\n..o..\n..o..\n..o.."))
+  colony.draw([spot(-2, 2)], :sky)
+  tab = open_with(save_at(colony, 1, 9.0))
+  wait(500ms)
+  tab.click("Pause")
+  pixel = pixel_in(tab, colony, center_of(spot(-2, 2)))
+  tab.finger_down(picture(), pixel.x, pixel.y)
+  tab.finger_up()
+  expect caption(tab).split_text(" · ").list().map(fact => "{fact}") == [
+    "To be taken down",
+    "The crossed tile holds up more of the mound. Erase what's on it first.",
+    "a worker will plant it",
+    "the storm would take it: held up by a tile that will fall",
+    "tap again to draw",
+  ]
+  expect_room_for_all(tab)
 }
