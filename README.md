@@ -88,6 +88,10 @@ A chimney is a tunnel above the ground with sky beside it. A pocket of sky insid
 - A drag over two or more tiles draws at once. If a second finger lands on the picture, the line is dropped, and no finger draws until they've all lifted.
 - A mouse or a pen draws with its first click, and a stray finger doesn't drop its line.
 
+### A phone held sideways
+
+In a window from 640 by 280 to 932 by 430, the whole picture, the caption and all four tools show without scrolling, and the picture takes at least three fifths of the height. The tools, the clock and the forecast are beside the picture. Every other button is in the panel under them, which a swipe scrolls without drawing. That layout is used from 540 to 1,000 pixels wide, and up to 480 high.
+
 ### A save that can't be opened
 
 - If a save can't be read, or is refused, the page opens on the grown mound and says "Your saved colony couldn't be opened."

@@ -43,3 +43,20 @@ main {
   /* At the top, they'd cover the forecast. */
   .toasts { --toasts-inset: auto auto 0.6rem 0.6rem }
 }
+
+/* On a phone that's held sideways, only the panel scrolls. The views' own sheets use this query too. */
+@media (540px <= width <= 1000px) and (height <= 480px) {
+  main {
+    grid-template:
+      "stage tools" auto
+      "stage outlook" auto
+      "stage panel" minmax(0, 1fr)
+      "notices panel" auto
+      "caption panel" auto / minmax(0, 1fr) 15rem;
+    height: 100dvh;
+  }
+
+  /* Anywhere else, they'd cover the picture or the tools. */
+  .toasts { --toasts-inset: auto 0.3rem 0.3rem auto; max-width: 14.4rem; max-height: calc(100dvh - 4.8rem) }
+  .toasts * { font-size: 0.78rem; line-height: 1.2 }
+}

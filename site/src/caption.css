@@ -12,6 +12,7 @@
 }
 
 b { color: var(--cream) }
+em { color: var(--amber); font-style: normal }
 
 /* A held-up plan on a tile that would fall takes three lines here. */
 @media (max-width: 1000px) {
@@ -21,4 +22,9 @@ b { color: var(--cream) }
 /* With a planter too, it takes four on a phone. The picture has its own height there, so it may. */
 @media (max-width: 820px) {
   .caption { height: auto; min-height: 3rem }
+}
+
+/* Sideways, the picture has the height that's left, so this has room for four lines. */
+@media (540px <= width <= 1000px) and (height <= 480px) {
+  .caption { height: 3.7rem; margin: 0 0.4rem; font-size: 0.75rem; line-height: 1.2 }
 }

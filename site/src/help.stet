@@ -12,7 +12,7 @@ pub view Help() {
       <h3 tabindex="-1" autofocus>"How a mound breathes"</h3>
       <Rules/>
       <p>
-        "On a touch screen, tap a tile to read it, and tap it again to draw there. A drag draws at once, and a second finger drops the line."
+        "On a touch screen, tap a tile to read it, and tap it again to draw there. A drag draws at once, and a second finger drops the line. On a phone that's held sideways, swipe the column beside the picture for the other buttons."
       </p>
       <shortcuts.Sheet commands={commands.all}/>
       <p>

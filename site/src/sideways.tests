@@ -76,7 +76,9 @@ fn expect_room_for_all(tab: BrowserTab) {
     for height in [280, 330, 380, 430] {
       tab.resize(width, height)
       expect tab.bounding_box(picture()).height >= 0.6 * F64(height)
-      parts = tab.bounding_boxes(css("canvas, .notices, .caption, .toolbar button, aside"))
+      parts = tab.bounding_boxes(
+        css("canvas, .notices, .caption, .toolbar button, .clock, .forecast, aside")
+      )
       for i, part in parts {
         expect is_inside(part, window_of(width, height))
         expect not parts[..i].any(other => other.overlaps(part))
