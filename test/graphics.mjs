@@ -64,3 +64,29 @@ for (const isPaused of [false, true]) {
     assertAlike(await tab.run("window.restored"), before ?? (await repainted(tab)), "after a restart");
   });
 }
+
+// The page runs this first, so that no canvas is missed, whether or not it's in the document.
+function listPens() {
+  window.pens = [];
+  const { getContext } = HTMLCanvasElement.prototype;
+  HTMLCanvasElement.prototype.getContext = function (...options) {
+    const pen = getContext.apply(this, options);
+    if (!pens.includes(pen)) pens.push(pen);
+    return pen;
+  };
+}
+
+// A browser restores each canvas in its own time, and may lose just one of them.
+await inChromium([], async (browser) => {
+  const tab = await browser.openTab();
+  await tab.send("Page.enable");
+  await tab.send("Page.addScriptToEvaluateOnNewDocument", { source: `(${listPens})()` });
+  await tab.reload();
+  await startColony(tab);
+  const [before, count] = [await look(tab), await tab.run("pens.length")];
+  assert(count > 0);
+  for (let i = 0; i < count; i++) {
+    await tab.run(`pens[${i}].reset(); pens[${i}].canvas.dispatchEvent(new Event("contextrestored"))`);
+    assertAlike(await look(tab), before, `after canvas ${i} is restored blank`);
+  }
+});
