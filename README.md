@@ -147,6 +147,7 @@ Besides what's listed above: that a loop doesn't stir one that it shares no air 
 - A tile of soil yields 4 pellets. A wall uses 3, and above the ground a tunnel uses 2 and a garden 3. Spare pellets wait on a heap. Neither the heap nor the queen's cell can be built on.
 - A garden feeds up to 4 workers, and every 4 workers reach one tile higher. Unfed workers die off slowly. There are never fewer than 10, or more than 150.
 - The colony is saved every three seconds, and at each stroke or pause, and when the page is hidden or closed. After a reload, pellets that were being carried are on the heap, and the draft and its chart start afresh. In the last hour before a storm the draft gets a head start, so that a reload can't cost the seventh goal.
+- If the browser's graphics restart, the whole picture is back in the first frame after it's restored, even while the game is paused.
 - If the colony is open in two tabs, one pauses and follows the other. Unpausing it makes it the one that runs.
 - A page that you come back to, by Back or otherwise, shows the colony that was saved last, even if that one was started over. If another page saved it, this one is paused and says so, as a follower is, even if the other has since closed. A page looks for a save that it has missed before it makes any of its own.
 

@@ -15,7 +15,7 @@ import ./tunnels
 import ./wisps { Wisps, paint_haze }
 
 // The terrain takes thousands of shapes, so it's kept on hidden canvases, and only painted again
-// when a tile changes or the camera moves.
+// when a tile changes, the camera moves, or the browser has wiped one of them.
 pub type Scene {
   screen: Pen,
   terrain: Pen,
@@ -35,13 +35,25 @@ pub fn Scene.on(canvas: HTMLCanvasElement) -> Scene? {
   }
 }
 
-fn hidden_pen() -> Pen? { document.create_element("canvas").get_context("2d") }
+var has_wiped_canvas = false
+
+// When the browser's graphics restart, it gives each canvas back blank, in its own time.
+fn hidden_pen() -> Pen? {
+  canvas = document.create_element("canvas")
+  canvas.on_contextrestored(_ => @has_wiped_canvas = true)
+  canvas.get_context("2d")
+}
+
+fn was_wiped_since_asked() -> Bool { replace(edit @has_wiped_canvas, false) }
 
 // Paints a frame, and returns the pen, which is left ready to draw more in the world's own units.
 pub fn Scene.paint(edit self, colony: Colony, wisps: Wisps, camera: Camera) -> Pen {
   earth = colony.works.earth
   pixel_ratio = min(window.device_pixel_ratio, 2.0)
-  if camera != @camera or pixel_ratio != @pixel_ratio or earth.tiles != @tiles {
+  if was_wiped_since_asked()
+      or camera != @camera
+      or pixel_ratio != @pixel_ratio
+      or earth.tiles != @tiles {
     @camera = camera
     @pixel_ratio = pixel_ratio
     @paint_terrain(earth)
