@@ -6,6 +6,7 @@ import ./playing {
 }
 import ./rules/blueprint { heap_cell }
 import ./rules/grid { spot }
+import ./rules/reloads { faint_loop }
 
 with test_tabs
 
@@ -369,4 +370,19 @@ test "a page that has missed no colony runs on when it comes back, even if it co
   wait(4s)
   expect tab.attribute("Pause", "aria-pressed") == "false"
   expect names_at(tab, [(4, -4)]) == ["Planned tunnel"]
+}
+
+test "a faint draft at 9 m meets the seventh goal, whenever the page is reloaded" {
+  set_time_limit(120s)
+  tab = open_with(save_at(faint_loop(), 3, 9.0))
+
+  // These are 13:55, 14:30 and 14:55, to the nearest frame.
+  if each(none, some(9750ms), some(11s), some(11750ms)) is some(stay) {
+    wait(stay)
+    expect report(tab) == ""
+    tab.reload()
+  }
+
+  expect becomes_true(13s, () => report(tab) != "")
+  expect report(tab) == "The mound held." and tab.is_visible("Every goal is met")
 }
