@@ -3,7 +3,7 @@ import ./convection { Convection }
 import ./earth { Tile }
 import ./grid { Cell, Side, cell_count, level_of, neighbor }
 import ./maze { Maze, is_open }
-import ./weather { Exposure, Weather, exposure_of }
+import ./weather { Exposure, Weather, exposure_of, seconds_per_beat }
 
 // A flow of this many puffs moves the air along by one cell each second.
 pub const puffs_per_cell = 12.0
@@ -81,6 +81,9 @@ pub fn Air.fit_to(edit self, tiles: [Tile]) {
   if @convection.draft.maze.tiles == tiles { return }
   @convection = @convection.moved_to(Maze(tiles))
   @pockets = find_pockets(tiles)
+
+  // Otherwise there'd be no draft until the next beat.
+  @convection.settle(@warmth)
 }
 
 pub fn Air.set_freshness(edit self, cell: Cell, share: F64) { @freshness[cell] = share }
@@ -88,12 +91,27 @@ pub fn Air.set_freshness(edit self, cell: Cell, share: F64) { @freshness[cell] =
 // Uses up a share of the fresh air in one cell.
 pub fn Air.breathe(edit self, cell: Cell, share: F64) { @freshness[cell] /= 1.0 + share }
 
+// Lets some time pass in one step, under weather that's held still.
 pub fn Air.advance(edit self, seconds: F64, weather: Weather) {
+  @warm(seconds, weather)
+  @freshen(seconds)
+}
+
+// Moves on the warmth and the draft, from one time of day to another.
+pub fn Air.warm_between(edit self, from: Weather, to: Weather) {
+  for beat in from.beats_until(to) { @warm(seconds_per_beat, beat) }
+}
+
+fn Air.warm(edit self, seconds: F64, weather: Weather) {
   claim @convection.draft.maze.tiles == old @convection.draft.maze.tiles
 
   warmth = @pockets.map(pocket => @next_warmth(pocket, seconds, weather))
   for i, pocket in @pockets { @warmth[pocket.cell] = warmth[i] }
   @convection.settle(@warmth)
+}
+
+pub fn Air.freshen(edit self, seconds: F64) {
+  claim @convection.draft.maze.tiles == old @convection.draft.maze.tiles
 
   freshness = @pockets.map(pocket => @next_freshness(pocket, seconds))
   for i, pocket in @pockets { @freshness[pocket.cell] = freshness[i] }

@@ -169,7 +169,8 @@ pub fn Colony.advance(edit self, seconds: F64) {
   }
 }
 
-// Moves the clock on. A storm that's due strikes before the step's work, which is then in the rain.
+// Moves on the clock, and the draft that it drives. A storm that's due strikes before the step's
+// work, which is then in the rain.
 pub fn Colony.pass_time(edit self, seconds: F64) {
   // A storm takes exactly the tiles in the warning, and only as the clock passes its hour.
   spec is_due = (old @weather).after(seconds).next_storm() != (old @weather).next_storm()
@@ -191,8 +192,12 @@ pub fn Colony.pass_time(edit self, seconds: F64) {
 
   claim identical(@workers, old @workers)
 
+  // A storm finds the draft as it is on the stroke of its hour.
   later = @weather.after(seconds)
+  until_storm = Weather { hours: min(later.hours, F64(@weather.next_storm().hours())) }
+  @air.warm_between(@weather, until_storm)
   if later.next_storm() != @weather.next_storm() { @strike() }
+  @air.warm_between(until_storm, later)
   @weather = later
 }
 
@@ -237,7 +242,7 @@ fn Colony.step(edit self, seconds: F64) {
   @feed(seconds)
 }
 
-// Moves on the air and the gardens.
+// Moves on the air's freshness and the gardens.
 pub fn Colony.breathe(edit self, seconds: F64) {
   claim identical(@works, old @works)
   claim every cell: Cell {
@@ -247,7 +252,7 @@ pub fn Colony.breathe(edit self, seconds: F64) {
 
   @air.breathe(queen_cell, queen_breath * seconds)
   for cell, _ in @gardens.crops { @air.breathe(cell, garden_breath * seconds) }
-  @air.advance(seconds, @weather)
+  @air.freshen(seconds)
   @breaths.record(@air, @weather)
   @gardens.grow(seconds, @works.earth.tiles, @air.freshness)
 }

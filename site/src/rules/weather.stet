@@ -11,6 +11,11 @@ const daily_swing = 7.0
 const direct_sun = 4.0
 const night_wind_chill = 3.5
 
+// The air is warmed on a steady beat, and not with each frame, so that the speed of the game and
+// the way that its frames fall can't change a draft.
+const beats_per_hour = 20.0
+pub const seconds_per_beat = seconds_per_day / 24.0 / beats_per_hour
+
 const days_between_storms = 3
 const storm_hour = 15
 pub const hours_of_rain = 6
@@ -22,6 +27,13 @@ pub data Weather { hours: F64 }
 pub fn Weather.after(self, seconds: F64) -> Weather {
   Weather { hours: @hours + seconds * 24.0 / seconds_per_day }
 }
+
+// The weather at each beat after this moment, up to and including a later one.
+pub fn Weather.beats_until(self, later: Weather) -> List<Weather> {
+  List.filled_by(later.beat() - @beat(), i => Weather { hours: F64(@beat() + 1 + i) / beats_per_hour })
+}
+
+fn Weather.beat(self) -> Int { (@hours * beats_per_hour).floor().to_int_clamped() }
 
 pub fn Weather.day(self) -> Int { (@hours / 24.0).floor().to_int_clamped() + 1 }
 pub fn Weather.hour(self) -> F64 { @hours.floor_mod(24.0) }
@@ -109,6 +121,8 @@ pub fn Weather.warmth_for(self, exposure: Exposure) -> F64 {
   warmth
 }
 
+expect Weather { hours: 9.0 }.beats_until(Weather { hours: 9.1 }).map(beat => beat.hours) == [9.05, 9.1]
+expect Weather { hours: 9.01 }.beats_until(Weather { hours: 9.04 }).is_empty()
 expect Weather { hours: 23.0 }.after(4.0).day() == 2
 expect Weather { hours: 12.0 }.warmth_for(Exposure { faces: 2 }) == 7.0
 expect Weather { hours: 24.0 }.warmth_for(Exposure { faces: 2 }) == -7.0
