@@ -73,6 +73,10 @@ A chimney is a tunnel above the ground with sky beside it. A pocket of sky insid
 
 **The seventh goal** is met when, with the other six already met, a storm takes nothing from a mound that has a draft at 9 m as it strikes.
 
+- For a mound with no work in hand, a reload at any hour neither costs that goal nor wins it. A save keeps the air and the next worker's hatching exactly. Warmth and draft move on every three minutes of the colony's clock, whatever the speed or the frame rate, so the storm finds the same draft.
+- Hatching does go by frames. If the 120th worker hatches within a moment of the strike, the frames decide which comes first, with or without a reload.
+- A save from before the air was kept can't settle it, since it doesn't say how warm the tunnels were. It opens as it always did: in still air, with a head start in the last hour before a storm. If it was made in the last few hours before one, a very faint draft can then cost the goal or win it.
+
 **Saves.** Storms follow the colony's clock, so pausing holds them. The colony is saved as a storm strikes, and no reload, change of speed or second tab skips one or makes it strike twice. A save that's past a storm's 15:00 isn't struck by it, even if it was made before there were storms. The grown mound has storms too. Left alone, it loses something in each, and rebuilds it all before the next.
 
 ### When pellets are scarce
@@ -123,7 +127,7 @@ The middle column holds for every mound. The claims are in site/src/rules. Three
 | What falls † | A tile breaks exactly if [the rules for storms](#storms) say so, and for the reason given. Any other only falls if it's off the ground and touches no tile that stands. None falls below the ground, and no piece is left floating. | That the warning, and so the storm, takes these tiles. | damage |
 | A storm makes and destroys no pellet | The same pellets are out of the ground after it, and the workers and their loads are as they were. The rules above for pellets and air still hold. | Where the pellets land. | colony, earth |
 | Repairs | After a storm, each cell is, or is planned to be, just what it was going to be before. Workers change no tile above the ground from 15:00 to 21:00 on a storm's day. A plan is said to be waiting for the rain exactly if it's above the ground then.† | That the other work goes on in the rain. | works, colony, holdups |
-| A reload keeps the colony | If a save is restored, it has the goals, time, number of workers, walls, tunnels and garden chambers that were saved. | That the game's own saves are accepted, that they keep plans, crops, pellets and freshness, and that they get to the browser's storage and back. | saved |
+| A reload keeps the colony | If a save is restored, it has the goals, time, number of workers, walls, tunnels and garden chambers that were saved. | That the game's own saves are accepted, that they keep plans, crops, pellets, air and hatching, that a reload doesn't change the seventh goal, and that they get to the browser's storage and back. | saved |
 
 That the newest save is kept, through Back and other tabs, is only tested.
 
@@ -146,7 +150,7 @@ Besides what's listed above: that a loop doesn't stir one that it shares no air 
 - A loop needs a pillar inside it, and one side that's warmer than the other. Tunnels side by side are just a room, and a loop with no way to a chimney stays still.
 - A tile of soil yields 4 pellets. A wall uses 3, and above the ground a tunnel uses 2 and a garden 3. Spare pellets wait on a heap. Neither the heap nor the queen's cell can be built on.
 - A garden feeds up to 4 workers, and every 4 workers reach one tile higher. Unfed workers die off slowly. There are never fewer than 10, or more than 150.
-- The colony is saved every three seconds, and at each stroke or pause, and when the page is hidden or closed. After a reload, pellets that were being carried are on the heap, and the draft and its chart start afresh. In the last hour before a storm the draft gets a head start, so that a reload can't cost the seventh goal.
+- The colony is saved every three seconds, and at each stroke or pause, and when the page is hidden or closed. After a reload, pellets that were being carried are on the heap, and the chart starts afresh. The draft goes on as it was.
 - If the browser's graphics restart, the whole picture is back in the first frame after it's restored, even while the game is paused.
 - If the colony is open in two tabs, one pauses and follows the other. Unpausing it makes it the one that runs.
 - A page that you come back to, by Back or otherwise, shows the colony that was saved last, even if that one was started over. If another page saved it, this one is paused and says so, as a follower is, even if the other has since closed. A page looks for a save that it has missed before it makes any of its own.

@@ -7,6 +7,7 @@ import ./playing {
 import ./rules/blueprint { heap_cell }
 import ./rules/grid { spot }
 import ./rules/reloads { faint_loop }
+import ./rules/saved { without_momentum }
 
 with test_tabs
 
@@ -374,7 +375,7 @@ test "a page that has missed no colony runs on when it comes back, even if it co
 
 test "a faint draft at 9 m meets the seventh goal, whenever the page is reloaded" {
   set_time_limit(120s)
-  tab = open_with(save_at(faint_loop(), 3, 9.0))
+  tab = open_with(without_momentum(faint_loop()))
 
   // These are 13:55, 14:30 and 14:55, to the nearest frame.
   if each(none, some(9750ms), some(11s), some(11750ms)) is some(stay) {

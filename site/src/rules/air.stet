@@ -2,7 +2,7 @@
 import ./convection { Convection }
 import ./earth { Tile }
 import ./grid { Cell, Side, cell_count, level_of, neighbor }
-import ./maze { Maze, is_open }
+import ./maze { Corner, Maze, is_open }
 import ./weather { Exposure, Weather, exposure_of, seconds_per_beat }
 
 // A flow of this many puffs moves the air along by one cell each second.
@@ -87,6 +87,11 @@ pub fn Air.fit_to(edit self, tiles: [Tile]) {
 }
 
 pub fn Air.set_freshness(edit self, cell: Cell, share: F64) { @freshness[cell] = share }
+
+pub fn Air.resume(edit self, warmth: [(Cell, F64)], swirls: [(Corner, F64)]) {
+  for (cell, degrees) in warmth { @warmth[cell] = degrees }
+  @convection.set_swirls(swirls)
+}
 
 // Uses up a share of the fresh air in one cell.
 pub fn Air.breathe(edit self, cell: Cell, share: F64) { @freshness[cell] /= 1.0 + share }

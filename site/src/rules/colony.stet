@@ -8,7 +8,7 @@ import ./damage { Weakness, losses }
 import ./earth { Earth, Pellet, Tile }
 import ./gardens { Gardens }
 import ./grid { Cell, Side, cell_count, level_of, sky_rows }
-import ./maze { is_open }
+import ./maze { Corner, is_open }
 import ./planters
 import ./weather { Storm, Weather }
 import ./worker { Worker }
@@ -50,7 +50,7 @@ pub type Colony {
   // This isn't saved. The clock alone says which storms are over.
   pub readonly last_strike: Strike? = none,
   // How long there has been food to spare, or if it's negative, how long it has been short.
-  seconds_of_plenty: F64 = 0.0,
+  pub readonly seconds_of_plenty: F64 = 0.0,
   rng: Rng,
 }
   // A colony never dies out, or outgrows what a save can hold.
@@ -113,7 +113,7 @@ pub fn Colony.new(
   claim identical(result.works.earth, earth) and result.workers.size == worker_count
   claim identical(result.weather.hours, hours) and result.goals_met == goals_met
 
-  // A draft isn't saved. If a storm is about to judge it, it's given time to get going again.
+  // An older save has no draft. If a storm is about to judge it, it's given time to get going.
   var air = Air(earth.tiles)
   weather = Weather { hours }
   if weather.after(2.0).next_storm() != weather.next_storm() {
@@ -137,6 +137,18 @@ pub fn Colony.draw(edit self, cells: [Cell], tile: Tile) { @works.draw(cells, ti
 pub fn Colony.plan_drawing(edit self, drawing: Str) { @works.plan_drawing(drawing) }
 pub fn Colony.meet_goal(edit self) { @goals_met += 1 }
 pub fn Colony.set_freshness(edit self, cell: Cell, share: F64) { @air.set_freshness(cell, share) }
+
+// Takes up the draft and the hatching where a save left them.
+pub fn Colony.resume(
+  edit self,
+  warmth: [(Cell, F64)],
+  swirls: [(Corner, F64)],
+  seconds_of_plenty: F64,
+) {
+  @air.resume(warmth, swirls)
+  @breaths.record(@air, @weather)
+  @seconds_of_plenty = seconds_of_plenty
+}
 
 // The highest level that the workers can build at.
 pub fn Colony.reach(self) -> Int {

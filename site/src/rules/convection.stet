@@ -99,6 +99,20 @@ pub fn Convection.settle(edit self, warmth: [F64]) {
     }
   }
 
+  @update_draft()
+}
+
+// How fast each loop is turning, before that's rounded to whole puffs.
+pub fn Convection.loop_swirls(self) -> List<(Corner, F64)> {
+  @loops.map(circuit => (circuit.pillar, @swirls[circuit.pillar]))
+}
+
+pub fn Convection.set_swirls(edit self, swirls: [(Corner, F64)]) {
+  for (pillar, swirl) in swirls { @swirls[pillar] = swirl }
+  @update_draft()
+}
+
+fn Convection.update_draft(edit self) {
   for circuit in @loops {
     puffs = @swirls[circuit.pillar].round().to_int() else panic("a swirl is finite")
     @draft.swirls[circuit.pillar] = @draft.swirls[@draft.maze.pillars[circuit.rim]] + i32(puffs)

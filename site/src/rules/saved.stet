@@ -7,6 +7,7 @@ import ./blueprint { heap_cell }
 import ./colony { Colony, founders, most_workers }
 import ./earth { Earth, Pellet, Tile }
 import ./grid { Cell, cell_count }
+import ./maze { Corner }
 import ./works { is_habitable }
 
 type Share = F64 where 0.0 <= it <= 1.0
@@ -17,6 +18,34 @@ const last_hour = 1.0e12
 
 type Hours = F64 where 0.0 <= it <= last_hour
 
+// Play stays far inside these, and they keep an edited save from overflowing a draft.
+const most_warmth = 100.0
+const fastest_swirl = 1.0e6
+
+type Warmth = F64 where -most_warmth <= it <= most_warmth
+type Swirl = F64 where -fastest_swirl <= it <= fastest_swirl
+
+// What's under way, and would take time to build up again. None of it is rounded, since the least
+// difference can decide the seventh goal.
+type Momentum {
+  warmth: List<(Cell, Warmth)>,
+  swirls: List<(Corner, Swirl)>,
+  seconds_of_plenty: F64,
+}
+
+pub Momentum is Json
+
+fn Momentum.of(colony: Colony) -> Momentum {
+  air = colony.air
+  Momentum {
+    warmth: air.pockets.map(pocket => (pocket.cell, Warmth(air.warmth[pocket.cell]))),
+    // A loop that was edited to the limit can be driven past it for a moment.
+    swirls: air.convection.loop_swirls()
+      .map(((pillar, swirl)) => (pillar, Swirl(swirl.clamp(-fastest_swirl, fastest_swirl)))),
+    seconds_of_plenty: colony.seconds_of_plenty,
+  }
+}
+
 pub type Saved {
   tiles: List<(Cell, Tile)>,
   pellets: List<(Pellet, Cell)>,
@@ -26,6 +55,8 @@ pub type Saved {
   workers: WorkerCount,
   hours: Hours,
   goals_met: Size,
+  // Older saves don't have this.
+  momentum: Momentum? = none,
 }
 
 pub Saved is Json
@@ -68,11 +99,12 @@ pub fn Saved.of(colony: Colony) -> Saved {
     plans: colony.works.plans.map((cell, tile) => (cell, tile)),
     crops: colony.gardens.crops.map((cell, health) => (cell, Share(health))),
     freshness: colony.air.pockets.map(
-      pocket => (pocket.cell, Share(colony.air.freshness[pocket.cell].round_to(2)))
+      pocket => (pocket.cell, Share(colony.air.freshness[pocket.cell]))
     ),
     workers: colony.workers.size,
     hours: min(colony.weather.hours, last_hour),
     goals_met: colony.goals_met,
+    momentum: Momentum.of(colony),
   }
 }
 
@@ -94,6 +126,14 @@ pub fn Saved.restore(self) -> Colony? {
   }
 
   for (cell, share) in @freshness { colony.set_freshness(cell, share) }
+  if @momentum is some(momentum) {
+    colony.resume(
+      momentum.warmth.map(((cell, degrees)) => (cell, F64(degrees))),
+      momentum.swirls.map(((pillar, swirl)) => (pillar, F64(swirl))),
+      momentum.seconds_of_plenty,
+    )
+  }
+
   colony
 }
 

@@ -1,6 +1,8 @@
 import random
+import ./blueprint
 import ./scribbling { scribble }
 import ./earth { Ledger, Place }
+import ./goals { cathedral, goals }
 import ./grid { spot }
 import ./mounds
 
@@ -27,6 +29,8 @@ test "a large colony keeps its workers and its air" {
   back = Saved.of(colony).restore() else panic("it wasn't restored")
   expect back.workers.size == colony.workers.size
   expect back.air.percent_fresh(spot(0, 3)) == colony.air.percent_fresh(spot(0, 3))
+  expect back.air.convection.draft == colony.air.convection.draft
+  expect back.breaths.samples[back.breaths.latest] == colony.breaths.samples[colony.breaths.latest]
 }
 
 test "a save is refused if it has a wall that was never dug for" {
@@ -74,7 +78,9 @@ test "a colony can be reloaded at any moment of a random game, and loses nothing
     })
 
     for pocket in colony.air.pockets {
-      expect back.air.freshness[pocket.cell].is_near(colony.air.freshness[pocket.cell], 0.0051)
+      expect back.air.freshness[pocket.cell] == colony.air.freshness[pocket.cell]
+      expect back.air.warmth[pocket.cell] == colony.air.warmth[pocket.cell]
+      expect back.air.draft_at(pocket.cell) == colony.air.draft_at(pocket.cell)
     }
 
     colony = back
@@ -98,4 +104,40 @@ test "a save whose clock is at its limit can be played on, and saved again" {
   var colony = saved.restore() else panic("it wasn't restored")
   colony.advance(2.0)
   expect Saved.of(colony).hours == 1.0e12
+}
+
+test "a save whose air is at its limits can be played on, and saved again" {
+  saved = Saved.of(mounds.grown())
+  honest = saved.momentum else panic("it has no momentum")
+  sign = each(1.0, -1.0)
+  momentum = Momentum {
+    warmth: honest.warmth.map(
+      ((cell, _)) => (cell, Warmth(if cell % 3 == 0 { 100.0 } else { -100.0 }))
+    ),
+    swirls: honest.swirls.map(((pillar, _)) => (pillar, Swirl(sign * 1.0e6))),
+    seconds_of_plenty: sign * 1.0e308,
+  }
+
+  var colony = Saved { ..saved, momentum }.restore() else panic("it wasn't restored")
+  for _ in 0..10 {
+    colony.advance(0.1)
+    colony = Saved.of(colony).restore() else panic("it wasn't restored")
+  }
+
+  expect colony.air.pockets.all(pocket => colony.air.draft_at(pocket.cell) < 1000000)
+}
+
+// That's all that an older save lacks.
+pub fn without_momentum(colony: Colony) -> Text {
+  "{json.encode(Saved.of(colony)).cut_text(`,"momentum"`).0}}"
+}
+
+test "an older save opens in still air, or with a head start in the hour before a storm" {
+  (hours, has_draft) = each((61.9, false), (62.1, true), (62.9999, true))
+  text = without_momentum(Colony(blueprint.build(cathedral), hours: hours, goals_met: 6))
+  saved = json.decode<Saved>(text)
+  var colony = saved.restore() else panic("it wasn't restored")
+  expect saved.momentum is none and (colony.air.breathing_height() == 18) == has_draft
+  colony.advance(2.5)
+  expect goals[6].is_met(colony)
 }

@@ -30,7 +30,9 @@ pub fn Weather.after(self, seconds: F64) -> Weather {
 
 // The weather at each beat after this moment, up to and including a later one.
 pub fn Weather.beats_until(self, later: Weather) -> List<Weather> {
-  List.filled_by(later.beat() - @beat(), i => Weather { hours: F64(@beat() + 1 + i) / beats_per_hour })
+  List.filled_by(later.beat() - @beat(), i => Weather {
+    hours: F64(@beat() + 1 + i) / beats_per_hour,
+  })
 }
 
 fn Weather.beat(self) -> Int { (@hours * beats_per_hour).floor().to_int_clamped() }
@@ -121,7 +123,9 @@ pub fn Weather.warmth_for(self, exposure: Exposure) -> F64 {
   warmth
 }
 
-expect Weather { hours: 9.0 }.beats_until(Weather { hours: 9.1 }).map(beat => beat.hours) == [9.05, 9.1]
+expect Weather { hours: 9.0 }.beats_until(Weather { hours: 9.1 }).map(beat => beat.hours)
+  == [9.05, 9.1]
+
 expect Weather { hours: 9.01 }.beats_until(Weather { hours: 9.04 }).is_empty()
 expect Weather { hours: 23.0 }.after(4.0).day() == 2
 expect Weather { hours: 12.0 }.warmth_for(Exposure { faces: 2 }) == 7.0
