@@ -6,6 +6,7 @@ It's written in Stet, whose pages are experimental. It has only been tried in Ch
 
     stet run --watch    # serves it on port 8080
     stet test           # the page tests need Chromium
+    stet test --scripts # also tries Back and a graphics restart, with Node
     stet prove
 
 ## How to play
@@ -142,7 +143,19 @@ The proofs say nothing about a call that panics or never ends. The claim in app.
 
 ### Only tested
 
-Besides what's listed above: that a loop doesn't stir one that it shares no air with, how air freshens and goes stale, the workers' routes, that workers leave nothing floating, the other reasons why work is held up, when the goals are met and that they can be, that the grown mound recovers from its storms, two tabs sharing a colony, and that the camera keeps every plan in view. A slow model checks what storms take from random mounds. A plain flood fill over random tunnels also checks where air can move, and random games are saved and restored after each stroke. Others are played until the work stops, and checked against the ledger.
+Besides what's listed above: that a loop doesn't stir one that it shares no air with, how air freshens and goes stale, the workers' routes, that workers leave nothing floating, the other reasons why work is held up, when the goals are met and that they can be, that the grown mound recovers from its storms, two tabs sharing a colony, what taps and fingers do, the layout on a phone, the picture's return after a graphics restart, and that the camera keeps every plan in view. A slow model checks what storms take from random mounds. A plain flood fill over random tunnels also checks where air can move, and random games are saved and restored after each stroke. Others are played until the work stops, and checked against the ledger. Random mounds meet a storm with and without reloads, at random frame rates, and have to have the same draft in every tile.
+
+## Limits
+
+[The reviews](REVIEWS.md) raised these, and they remain.
+
+- A plan that stands on one which can't be paid for can say "The workers will see to it." The plan under it and the notice do say "Out of pellets".
+- Planting a long row of chambers is slow, with most workers idle: 21 in a new colony take about a minute and a half. With far more chambers than planters, it can take many minutes.
+- A save that's edited to have a floating tile isn't refused. An empty chamber there can hold up planting until the next storm, and a plan beside it says "The workers will see to it.", though they can't get there.
+- With no GPU, the largest mound draws at about 20 frames a second, and at about 2 while all of it is being erased.
+- After a broken save of several megabytes is replaced, there may be no room to save the new colony. The page says so.
+- The letter keys, P and F, need a Latin layout.
+- Touch has only been tried on an emulated screen, and nothing has been tried with a screen reader.
 
 ## Where the brief was silent
 

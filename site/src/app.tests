@@ -54,6 +54,8 @@ test "the help opens and closes" {
   tab.click("How it works")
   expect tab.is_visible("Air needs a loop.") and tab.is_visible("Walls give shelter.")
   expect tab.is_visible("Planters carry a white tuft.")
+  expect tab.is_visible("Your colony is saved as you play.")
+  expect tab.has_text(css("dialog"), "tap a tile to read it, and tap it again to draw")
   tab.press("escape")
   expect not tab.is_visible("Air needs a loop.")
 }

@@ -47,7 +47,7 @@ view Rules() {
     </li>
     <li>
       <b>"Storms come every third day."</b>
-      " One strikes at 15:00, from the left and the right by turns. The forecast is by the clock, and for a day before, a striped border and a triangle mark each tile that would fall. Point at one to see why."
+      " One strikes at 15:00, from the left and the right by turns. The forecast is by the clock, and for a day before, a striped border and a triangle mark each tile that would fall. Point at one, or tap it, to see why."
     </li>
     <li>
       <b>"Walls give shelter."</b>
@@ -56,6 +56,10 @@ view Rules() {
     <li>
       <b>"Workers rebuild."</b>
       " A fallen tile loses its crop, drops its pellets and leaves a plan, which Erase can cancel. Nothing is built or taken down above the ground until the rain stops, at 21:00."
+    </li>
+    <li>
+      <b>"Your colony is saved as you play."</b>
+      " A reload keeps its draft, and a page that you come back to shows the colony that was saved last. If that was played in another tab, it's paused here until you set it going."
     </li>
   </ul>
 }
