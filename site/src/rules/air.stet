@@ -98,6 +98,8 @@ pub fn Air.breathe(edit self, cell: Cell, share: F64) { @freshness[cell] /= 1.0 
 
 // Lets some time pass in one step, under weather that's held still.
 pub fn Air.advance(edit self, seconds: F64, weather: Weather) {
+  claim @convection.draft.maze.tiles == old @convection.draft.maze.tiles
+
   @warm(seconds, weather)
   @freshen(seconds)
 }
