@@ -46,11 +46,10 @@ pub fn choose(choice: Tool) { @tool = choice }
 pub fn press(event: PointerEvent, camera: Camera) {
   last_tapped = if event.touch { @tapped.take() } else { none }
   if event.touch {
+    // A second finger drops the first one's line, and starts none of its own.
+    if @fingers.has(@pointer_id) { cancel() }
     add_finger(event)
-    if @fingers.size > 1 {
-      if @fingers.has(@pointer_id) { cancel() }
-      return
-    }
+    if @fingers.size > 1 { return }
   }
 
   if event.button != 0 or (@line is not none and event.id != @pointer_id) { return }
@@ -62,7 +61,7 @@ pub fn press(event: PointerEvent, camera: Camera) {
 }
 
 fn add_finger(event: PointerEvent) {
-  // No other is on the screen then, though one may have lifted unheard while the page was away.
+  // A primary finger is alone on the screen, so any others have lifted without the page hearing.
   if browser.event_of(event.handle)?.as<browser.PointerEvent>()?.is_primary == true {
     @fingers.clear()
   }
