@@ -1,5 +1,7 @@
 import test_tabs { css, wait }
-import ./playing { color_of, draw, names_at, new_colony, picture, pixel_of, point_at }
+import ./playing {
+  caption, color_of, draw, names_at, new_colony, paused_colony, picture, pixel_of, point_at,
+}
 
 with test_tabs
 
@@ -46,6 +48,17 @@ test "the keyboard moves the cursor from the queen, and draws" {
   tab = new_colony()
   for key in ["down", "enter", "right", "shift+right"] { tab.press_in(picture(), key) }
   expect names_at(tab, [(0, -3), (1, -3), (2, -3)]) == ["Planned tunnel", "Soil", "Planned tunnel"]
+}
+
+test "Space draws, but no key moves the cursor or draws while Ctrl is held" {
+  tab = paused_colony()
+  for key in ["down", "ctrl+enter", "ctrl+down"] {
+    tab.press_in(picture(), key)
+    expect caption(tab).starts_with("Soil")
+  }
+
+  tab.press_in(picture(), "space")
+  expect names_at(tab, [(0, -3), (0, -4)]) == ["Planned tunnel", "Soil"]
 }
 
 test "erasing cancels a plan, and erasing again takes the wall down" {

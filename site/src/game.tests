@@ -64,6 +64,23 @@ test "of two tabs, one pauses and follows the other, so that neither loses the o
   }
 }
 
+test "a tab that follows another shows the same draft" {
+  set_time_limit(120s)
+  first = new_colony()
+  first.click("Draw it for me")
+  expect becomes_true(70s, () => time_shown(first) == "Day 2, 15:00")
+  second = open_second_tab()
+  second.click("Pause")
+  wait(500ms)
+  expect first.is_visible("Paused, since your colony is open in another tab.")
+
+  framed = having_built(mounds.first_loop)
+  chimney = caption_in(first, framed, 2, 2)
+  expect chimney.starts_with("Chimney") and chimney.ends_with("draft 46 in, 46 out")
+  expect caption_in(second, framed, 2, 2) == chimney
+  for tab in [first, second] { expect tab.is_visible("The main chimney draws 46 upward.") }
+}
+
 test "the game goes on when it can't save, and says so" {
   tab = new_colony()
   tab.set_storage_full(true)

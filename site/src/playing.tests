@@ -21,6 +21,14 @@ pub fn new_colony() -> BrowserTab {
   tab
 }
 
+// A new colony that's paused after four seconds, by when its founders have planted their gardens.
+pub fn paused_colony() -> BrowserTab {
+  tab = new_colony()
+  wait(3500ms)
+  tab.click("Pause")
+  tab
+}
+
 // Opens the page on a touch screen, where it shows the grown mound.
 pub fn open_phone(width: Int, height: Int) -> BrowserTab {
   tab = open_blank_tab()

@@ -54,6 +54,16 @@ test "a tap reads a garden, and only a second tap in a row draws on it" {
   expect caption(tab).starts_with("Tunnel") and not caption(tab).contains(hint)
 }
 
+test "a second tap draws with a tool that was chosen after the first" {
+  tab = new_colony_on_phone()
+  tab.click("Pause")
+  tap(tab, -3, -2)
+  expect caption(tab) == "Soil · digging here yields 4 pellets · tap again to draw"
+  tab.tap("Garden")
+  tap(tab, -3, -2)
+  expect caption(tab) == "Planned garden · The workers will see to it."
+}
+
 test "a mouse's first click draws, even on a touch screen" {
   tab = new_colony_on_phone()
   expect names_at(tab, [(1, -2)]) == ["Garden"]
