@@ -1,8 +1,10 @@
 // The player's tool, where they're pointing it, and what they've drawn but not yet let go of.
 import browser
+import widgets/toasts
 import ./game
 import ./paint/camera { Camera }
 import ./paint/shapes { point }
+import ./rules/advice { advice_on }
 import ./rules/earth { Tile }
 import ./rules/grid { Cell, Side, neighbor }
 import ./rules/stroke { Stroke }
@@ -42,6 +44,14 @@ var is_using_keys = false
 pub live keyboard_cursor: Cell? = if @is_using_keys { @cursor } else { none }
 
 pub fn choose(choice: Tool) { @tool = choice }
+
+fn apply_tool(cells: [Cell]) {
+  if advice_on(game.colony.works, cells, @tool.tile) is some(advice) {
+    toasts.show(advice.words, kind: if advice == :avoid_heap { :warning } else { :info })
+  }
+
+  game.plan(cells, @tool.tile)
+}
 
 pub fn press(event: PointerEvent, camera: Camera) {
   last_tapped = if event.touch { @tapped.take() } else { none }
@@ -86,7 +96,7 @@ pub fn release(event: PointerEvent) {
   _ = @fingers.swap_remove(event.id)
   if event.id != @pointer_id { return }
   drawn = @line.take() else return
-  if @is_only_reading { @tapped = drawn.tip() } else { game.plan(drawn.cells, @tool.tile) }
+  if @is_only_reading { @tapped = drawn.tip() } else { apply_tool(drawn.cells) }
 }
 
 pub fn cancel() { @line = none }
@@ -116,10 +126,10 @@ pub fn press_key(event: KeyEvent) {
   if side_for(event.key) is some(side) {
     to = neighbor(from, side) else from
     @cursor = to
-    if event.shift { game.plan([to], @tool.tile) }
+    if event.shift { apply_tool([to]) }
   } else if event.key is "Enter" | " " {
     @cursor = from
-    if not event.repeat { game.plan([from], @tool.tile) }
+    if not event.repeat { apply_tool([from]) }
   } else {
     return
   }

@@ -3,11 +3,10 @@ import storage
 import widgets/dialog
 import widgets/toasts
 import ./paint/wisps { Wisps }
-import ./rules/blueprint { heap_cell, read_drawing }
 import ./rules/colony { Colony }
 import ./rules/earth { Tile }
-import ./rules/goals { goals }
-import ./rules/grid { Cell, is_underground }
+import ./rules/goals { meet_next_goal }
+import ./rules/grid { Cell }
 import ./rules/mounds
 import ./rules/saved { Saved }
 
@@ -39,15 +38,6 @@ pub fn cannot_open() -> Bool {
   not @has_home and (@store.is_unreadable or @store.found is not none)
 }
 
-const first_loop: List<(Cell, Tile)> = read_drawing(mounds.first_loop)
-
-// The part of the suggested first loop that's still to be drawn.
-pub live suggestion: List<(Cell, Tile)> = if @is_visiting or @colony.goals_met > 0 {
-  []
-} else {
-  first_loop.filter(((cell, tile)) => @colony.works.target(cell) != tile)
-}
-
 pub fn toggle_pause() {
   if @is_paused { return resume() }
   @is_paused = true
@@ -73,7 +63,10 @@ pub fn advance(seconds: F64) {
   @wisps.advance(seconds, @colony.air)
   if @is_visiting { return }
 
-  check_goal()
+  if meet_next_goal(edit @colony) is some(goal) {
+    toasts.show("Goal met: {goal.title}", kind: :success)
+  }
+
   @unsaved_seconds += seconds
 
   // From an older save, a second tab would meet the same storm again.
@@ -81,33 +74,13 @@ pub fn advance(seconds: F64) {
   if has_struck or @unsaved_seconds > seconds_between_saves { save() }
 }
 
-fn check_goal() {
-  goal = goals.get(@colony.goals_met) else return
-  if not goal.is_met(@colony) { return }
-  @colony.meet_goal()
-  toasts.show("Goal met: {goal.title}", kind: :success)
-}
-
 pub fn plan(cells: [Cell], tile: Tile) {
-  if tile != :sky and cells.has(heap_cell) {
-    toasts.show("The spoil heap's tile can't be built on, so go round it.", kind: :warning)
-  }
-
-  if tile == :sky
-      and cells.all(cell => is_underground(cell) and not @colony.works.plans.has(cell)) {
-    if cells.any(cell => @colony.works.earth.tiles[cell].is_hollow()) {
-      toasts.show("A hole can't be erased, but Wall will fill it in.")
-    } else {
-      toasts.show("Solid ground can't be erased, but Tunnel will dig it out.")
-    }
-  }
-
   @colony.draw(cells, tile)
   save()
 }
 
-pub fn accept_suggestion() {
-  @colony.plan_drawing(mounds.first_loop)
+pub fn plan_drawing(drawing: Str) {
+  @colony.plan_drawing(drawing)
   save()
 }
 

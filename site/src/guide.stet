@@ -1,6 +1,7 @@
 // The card that tells the player what to do next.
 import ./game
 import ./rules/goals { Goal, goals }
+import ./suggestion
 
 pub view Guide() {
   <section class="guide">
@@ -34,11 +35,7 @@ view NextGoal(goal: Goal) {
   <h3>{goal.title}</h3>
   <p>{goal.advice}</p>
   if game.colony.goals_met == 0 {
-    <button
-      class="primary"
-      disabled={game.suggestion.is_empty()}
-      on.click={game.accept_suggestion()}
-    >
+    <button class="primary" disabled={suggestion.undrawn.is_empty()} on.click={suggestion.accept()}>
       "Draw it for me"
     </button>
   } else {

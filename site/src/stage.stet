@@ -8,6 +8,7 @@ import ./paint/camera { Camera, framing }
 import ./paint/marks
 import ./paint/scene { Scene }
 import ./paint/shapes { Pen, Point, point }
+import ./suggestion
 
 // A hidden tab gets no frames, so a longer gap than this isn't made up for.
 const longest_frame_ms = 250.0
@@ -37,7 +38,7 @@ fn move_camera(size: Point, seconds: F64) {
 fn paint_marks(pen: Pen) {
   tile = brush.tool.tile
   marks.paint_reach(pen, @viewpoint, game.colony.reach(), game.colony.workers.size)
-  marks.paint_plans(pen, Map.of(game.suggestion, entry => entry), 0.4)
+  marks.paint_plans(pen, Map.of(suggestion.undrawn, entry => entry), 0.4)
   if game.colony.weather.is_storm_near() {
     for cell, _ in game.at_risk { marks.paint_warning(pen, cell) }
   }

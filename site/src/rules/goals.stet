@@ -71,6 +71,14 @@ pub fn Goal.progress(self, colony: Colony) -> Int {
 
 pub fn Goal.is_met(self, colony: Colony) -> Bool { @progress(colony) >= @needed }
 
+// Marks the colony's next goal as met if it has been reached, and returns it.
+pub fn meet_next_goal(edit colony: Colony) -> Goal? {
+  goal = try goals.get(colony.goals_met)
+  if not goal.is_met(colony) { return none }
+  colony.meet_goal()
+  goal
+}
+
 pub fn Goal.tally(self, progress: Int) -> Text {
   if @measure == :breathing_height {
     "{meters(progress)} of {meters(@needed)}"

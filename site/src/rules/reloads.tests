@@ -3,7 +3,7 @@ import json
 import random { Rng }
 import ./blueprint
 import ./colony { Colony }
-import ./goals { cathedral, goals }
+import ./goals { cathedral, goals, meet_next_goal }
 import ./saved { Saved }
 import ./watching { hours_at, run_until }
 
@@ -45,7 +45,7 @@ test "a faint draft meets the seventh goal, with or without a reload" {
 fn play_until(edit colony: Colony, hour: F64, frame: F64) {
   while colony.weather.hours < hours_at(3, hour) {
     colony.advance(frame)
-    if goals.get(colony.goals_met)?.is_met(colony) == true { colony.meet_goal() }
+    _ = meet_next_goal(edit colony)
   }
 }
 
