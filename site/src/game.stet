@@ -1,5 +1,4 @@
 // The colony that's on show, and all the ways in which the player can change it.
-import storage
 import widgets/dialog
 import widgets/toasts
 import ./paint/wisps { Wisps }
@@ -8,17 +7,9 @@ import ./rules/earth { Tile }
 import ./rules/goals { meet_next_goal }
 import ./rules/grid { Cell }
 import ./rules/mounds
-import ./rules/saved { Saved }
+import ./saving
 
-const seconds_between_saves = 3.0
-
-live store =
-  storage.slot<Saved?>("colony", none, shows_notice: false, on.outside_change: follow_other_tab())
-
-pub live cannot_save = @store.has_failed
-var unsaved_seconds = 0.0
-
-pub var colony = saved_colony() else mounds.grown()
+pub var colony = saving.saved_colony() else mounds.grown()
 pub var wisps = Wisps()
 pub var is_paused = false
 pub var is_fast = false
@@ -29,26 +20,22 @@ pub var mounds_shown = 0
 pub live at_risk = @colony.at_risk()
 
 // While the player visits the grown mound, any colony that they've played in this tab waits here.
-pub var is_visiting = saved_colony() is none
+pub var is_visiting = saving.contents != :colony
 var home: Colony? = none
-pub live has_home = not @is_visiting or @home is not none or saved_colony() is not none
+pub live has_home = not @is_visiting or @home is not none or saving.contents == :colony
 
 // Something is saved, but it's no colony, and this tab has none of its own to go on with.
-pub fn cannot_open() -> Bool {
-  not @has_home and (@store.is_unreadable or @store.found is not none)
-}
+pub fn cannot_open() -> Bool { not @has_home and saving.contents == :broken }
 
 pub fn toggle_pause() {
   if @is_paused { return resume() }
   @is_paused = true
-  save()
+  saving.save_now()
 }
 
-// This tab will save once any time has passed, and so take the colony over from another that's
-// running it. A save made sooner might be the same as that tab's own, and go unheard.
 fn resume() {
   @is_paused = false
-  @unsaved_seconds = seconds_between_saves
+  saving.take_over()
 }
 
 pub fn toggle_fast() { @is_fast = not @is_fast }
@@ -67,26 +54,24 @@ pub fn advance(seconds: F64) {
     toasts.show("Goal met: {goal.title}", kind: :success)
   }
 
-  @unsaved_seconds += seconds
-
   // From an older save, a second tab would meet the same storm again.
   has_struck = @colony.weather.next_storm() != storm
-  if has_struck or @unsaved_seconds > seconds_between_saves { save() }
+  if has_struck { saving.save_now() } else { saving.count_play(seconds) }
 }
 
 pub fn plan(cells: [Cell], tile: Tile) {
   @colony.draw(cells, tile)
-  save()
+  saving.save_now()
 }
 
 pub fn plan_drawing(drawing: Str) {
   @colony.plan_drawing(drawing)
-  save()
+  saving.save_now()
 }
 
 pub fn visit_grown_mound() {
   if @is_visiting { return }
-  save()
+  saving.save_now()
   @home = @colony
   @is_visiting = true
   show(mounds.grown())
@@ -98,7 +83,14 @@ pub action go_home() {
   if not @is_visiting { return }
   if cannot_open() and not await agrees_to_replace() { return }
   @is_visiting = false
-  show(@home.take() else saved_colony() else mounds.founding())
+  show(@home.take() else saving.saved_colony() else mounds.founding())
+}
+
+// Another tab's save may leave nothing to ask the player about.
+task drop_question {
+  run while not cannot_open()
+
+  go_home.stop()
 }
 
 fn agrees_to_replace() -> Bool {
@@ -111,7 +103,7 @@ fn agrees_to_replace() -> Bool {
 
 // The player has agreed to lose their colony, so a save that this page has missed doesn't stop it.
 pub fn start_over() {
-  _ = catch_up()
+  saving.follow_missed_save()
   show(mounds.founding())
 }
 
@@ -119,50 +111,16 @@ fn show(take next: Colony) {
   @colony = next
   @mounds_shown += 1
   @wisps = Wisps()
-  save()
+  saving.save_now()
   resume()
 }
 
-fn saved_colony() -> Colony? { @store.value?.restore() }
-
-fn save() {
-  if @is_visiting or catch_up() { return }
-  @store.set(Saved.of(@colony))
-  @unsaved_seconds = 0.0
-}
-
-// A page that's frozen, or waiting for Back, doesn't hear other tabs' saves. If it has missed a
-// colony, this has it follow that one, and returns true.
-fn catch_up() -> Bool {
-  known = @store.found
-  @store.read_again()
-  @store.found != known and saved_colony() is not none
-}
-
-// A hidden tab may be closed without warning. One that's following another has nothing to add.
-task save_on_leaving {
-  loop {
-    await Window.wait_for(["visibilitychange", "pagehide"])
-    if not catch_up() and @unsaved_seconds > 0.0 { save() }
+// Takes another tab's colony in place of this one's own, and leaves that tab to run it.
+pub fn follow(take theirs: Colony) {
+  if not @is_visiting {
+    @colony = theirs
+    @is_paused = true
+  } else if @home is not none {
+    @home = theirs
   }
-}
-
-// Only one tab runs the colony at a time, or each would keep saving over the other's work.
-fn follow_other_tab() {
-  // There may no longer be anything to ask the player about.
-  if not cannot_open() { go_home.stop() }
-
-  theirs = saved_colony() else return
-  if @is_visiting {
-    if @home is not none { @home = theirs }
-    return
-  }
-
-  if not @is_paused {
-    toasts.show("Paused, since your colony is open in another tab.")
-  }
-
-  @colony = theirs
-  @unsaved_seconds = 0.0
-  @is_paused = true
 }

@@ -7,7 +7,7 @@ import ./playing {
 import ./rules/blueprint { heap_cell }
 import ./rules/grid { spot }
 import ./rules/reloads { faint_loop }
-import ./rules/saved { without_momentum }
+import ./rules/saved { Saved, without_momentum }
 
 with test_tabs
 

@@ -5,12 +5,13 @@ import ./game
 import ./guide { Guide }
 import ./help { Help }
 import ./rules/grid { meters }
+import ./saving
 
 pub view Panel() {
   <aside>
     <h1>"A Mound That Breathes"</h1>
     <Guide/>
-    if game.cannot_save {
+    if saving.has_failed {
       <p class="alert warning" role="alert">"This browser isn't saving your colony."</p>
     }
     <Figures/>
