@@ -5,7 +5,7 @@ import widgets/tooltips
 import ./caption { Caption }
 import ./clock { ClockBar }
 import ./commands
-import ./game
+import ./home
 import ./panel { Panel }
 import ./rules/mounds
 import ./stage { Stage }
@@ -13,7 +13,7 @@ import ./toolbar { Toolbar }
 
 // A new colony takes the player's yes, unless the page has found no broken save in its way.
 claim before mounds.founding() {
-  dialog.confirm returned true or game.cannot_open() returned false
+  dialog.confirm returned true or home.cannot_open() returned false
 }
 
 view Page() {

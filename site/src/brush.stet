@@ -33,11 +33,7 @@ pub var is_only_reading = false
 // The cell that the last touch read, where the next one would draw.
 pub var tapped: Cell? = none
 
-task forget_tap {
-  restart on game.mounds_shown
-
-  @tapped = none
-}
+pub fn forget_tap() { @tapped = none }
 
 // The camera only follows the keyboard's cursor, since it would slide away under a pointer's.
 var is_using_keys = false

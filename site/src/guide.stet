@@ -1,5 +1,6 @@
 // The card that tells the player what to do next.
 import ./game
+import ./home
 import ./rules/goals { Goal, goals }
 import ./suggestion
 
@@ -12,11 +13,11 @@ pub view Guide() {
         "By day its thin chimneys warm, and the air in them rises. At night they cool, and it sinks. Either way, the fungus gardens below get a breath."
       </p>
       <p>"You can draw on this mound, but it isn't saved."</p>
-      if game.cannot_open() {
+      if home.cannot_open() {
         <p class="alert warning" role="alert">"Your saved colony couldn't be opened."</p>
       }
-      <button class="primary" on.click={game.go_home()}>
-        if game.has_home { "Back to your colony" } else { "Start your own colony" }
+      <button class="primary" on.click={home.go_home()}>
+        if home.has_colony { "Back to your colony" } else { "Start your own colony" }
       </button>
     } else if goals.get(game.colony.goals_met) is some(goal) {
       <NextGoal goal={goal}/>

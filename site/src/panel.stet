@@ -1,9 +1,9 @@
 // The column beside the picture, with the colony's figures.
-import widgets/dialog
 import ./chart { Chart }
 import ./game
 import ./guide { Guide }
 import ./help { Help }
+import ./home
 import ./rules/grid { meters }
 import ./saving
 
@@ -24,23 +24,11 @@ pub view Panel() {
     <footer>
       <Help/>
       if not game.is_visiting {
-        <button class="link" on.click={game.visit_grown_mound()}>"Grown mound"</button>
-        <button class="link" on.click={await ask_to_start_over()}>"Start over"</button>
+        <button class="link" on.click={home.visit_grown_mound()}>"Grown mound"</button>
+        <button class="link" on.click={await home.start_over()}>"Start over"</button>
       }
     </footer>
   </aside>
-}
-
-fn ask_to_start_over() {
-  detail = "You'll begin again with one chamber."
-  if await dialog.confirm(
-    "Abandon this mound?",
-    detail: detail,
-    accept: "Abandon it",
-    is_destructive: true,
-  ) {
-    game.start_over()
-  }
 }
 
 view Figures() {
