@@ -6,8 +6,8 @@ import ./paint/camera { Camera }
 import ./paint/shapes { point }
 import ./rules/advice { advice_on }
 import ./rules/earth { Tile }
+import ./rules/gestures { Gestures }
 import ./rules/grid { Cell, Side, neighbor }
-import ./rules/stroke { Stroke }
 import ./rules/works { queen_cell }
 
 pub table Tool | label: Str | key: Str | tile: Tile {
@@ -19,21 +19,7 @@ pub table Tool | label: Str | key: Str | tile: Tile {
 
 pub var tool = Tool.tunnel
 pub var cursor: Cell? = none
-pub var line: Stroke? = none
-
-// The finger or mouse that's drawing the line. No other can start one until it lets go.
-var pointer_id = 0
-
-// All the fingers that are on the picture.
-var fingers = Set<Int>()
-
-// A finger can't point without touching, so its first tap on a cell only reads it.
-pub var is_only_reading = false
-
-// The cell that the last touch read, where the next one would draw.
-pub var tapped: Cell? = none
-
-pub fn forget_tap() { @tapped = none }
+pub var gestures = Gestures()
 
 // The camera only follows the keyboard's cursor, since it would slide away under a pointer's.
 var is_using_keys = false
@@ -50,57 +36,41 @@ fn apply_tool(cells: [Cell]) {
 }
 
 pub fn press(event: PointerEvent, camera: Camera) {
-  last_tapped = if event.touch { @tapped.take() } else { none }
-  if event.touch {
-    // A second finger drops the first one's line, and starts none of its own.
-    if @fingers.has(@pointer_id) { cancel() }
-    add_finger(event)
-    if @fingers.size > 1 { return }
+  if event.button != 0 { return }
+  cell = camera.cell_under(point(event.x, event.y))
+  is_heeded = if event.touch {
+    @gestures.land(event.id, cell, is_primary: is_primary(event))
+  } else {
+    @gestures.press(event.id, cell)
   }
 
-  if event.button != 0 or (@line is not none and event.id != @pointer_id) { return }
-  @cursor = camera.cell_under(point(event.x, event.y))
-  @line = @cursor.map(cell => Stroke(cell))
-  @pointer_id = event.id
-  @is_only_reading = event.touch and @cursor != last_tapped
-  @is_using_keys = false
+  if is_heeded { point_to(cell) }
 }
 
-fn add_finger(event: PointerEvent) {
-  // A primary finger is alone on the screen, so any others have lifted without the page hearing.
-  if browser.event_of(event.handle)?.as<browser.PointerEvent>()?.is_primary == true {
-    @fingers.clear()
-  }
-
-  @fingers.add(event.id)
+fn is_primary(event: PointerEvent) -> Bool {
+  browser.event_of(event.handle)?.as<browser.PointerEvent>()?.is_primary == true
 }
 
 pub fn drag(event: PointerEvent, camera: Camera) {
   pixel = point(event.x, event.y)
-  if edit @line is some(drawn) {
-    if event.id != @pointer_id { return }
-    at = camera.point_under(pixel)
-    drawn.extend_to(at.x, at.y)
-    if drawn.cells.size > 1 { @is_only_reading = false }
+  at = camera.point_under(pixel)
+  if @gestures.move(event.id, at.x, at.y) {
+    point_to(@gestures.tip() else camera.cell_under(pixel))
   }
+}
 
-  @cursor = if @line is some(drawn) { drawn.tip() } else { camera.cell_under(pixel) }
+fn point_to(cell: Cell?) {
+  @cursor = cell
   @is_using_keys = false
 }
 
 pub fn release(event: PointerEvent) {
-  _ = @fingers.swap_remove(event.id)
-  if event.id != @pointer_id { return }
-  drawn = @line.take() else return
-  if @is_only_reading { @tapped = drawn.tip() } else { apply_tool(drawn.cells) }
+  if @gestures.release(event.id) is some(cells) { apply_tool(cells) }
 }
 
-pub fn cancel() { @line = none }
-
-pub fn interrupt(event: PointerEvent) {
-  _ = @fingers.swap_remove(event.id)
-  if event.id == @pointer_id { cancel() }
-}
+pub fn interrupt(event: PointerEvent) { @gestures.interrupt(event.id) }
+pub fn drop_line() { @gestures.drop_line() }
+pub fn forget_tap() { @gestures.forget_tap() }
 
 // A finger leaves as soon as it lifts, and its owner still wants to read about the cell.
 pub fn leave(event: PointerEvent) {

@@ -9,7 +9,7 @@ pub view Caption() {
       reading = read_cell(game.colony, cell)
       <b>{reading.title}</b>
       " · {reading.facts.join(" · ")}"
-      if brush.tapped == cell { " · " <em>"tap again to draw"</em> }
+      if brush.gestures.tapped == cell { " · " <em>"tap again to draw"</em> }
     } else {
       "Drag on the picture to draw. Point at a tunnel to read its air."
     }

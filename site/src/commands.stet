@@ -22,7 +22,7 @@ pub fn press_key(event: KeyEvent) {
   shortcut = @listener.press(event, all) else return
   match shortcut {
     :choose(tool) => brush.choose(tool)
-    :cancel_line => brush.cancel()
+    :cancel_line => brush.drop_line()
     :pause => game.toggle_pause()
     :hurry => game.toggle_fast()
   }

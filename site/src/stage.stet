@@ -31,7 +31,7 @@ fn animate(canvas: HTMLCanvasElement) {
 
 fn move_camera(size: Point, seconds: F64) {
   // The ground mustn't slide under a line that's being drawn.
-  if brush.line is not none and size == @viewpoint.size { return }
+  if brush.gestures.tip() is not none and size == @viewpoint.size { return }
   @viewpoint = @viewpoint.toward(framing(game.colony, brush.keyboard_cursor, size), seconds)
 }
 
@@ -44,8 +44,8 @@ fn paint_marks(pen: Pen) {
   }
 
   marks.paint_plans(pen, game.colony.works.plans, 0.95)
-  if brush.line is some(line) and not brush.is_only_reading {
-    marks.paint_plans(pen, Map.of(line.cells, cell => (cell, tile)), 1.0)
+  if brush.gestures.line() is some(cells) {
+    marks.paint_plans(pen, Map.of(cells, cell => (cell, tile)), 1.0)
   }
 
   if brush.cursor is some(cell) {
