@@ -2,6 +2,7 @@
 import test_tabs { BrowserTab, css, wait }
 import ./paint/shapes { center_of, point }
 import ./playing { caption_in, figures, ledger, open_with, picture, pixel_in, save_at }
+import ./rules/airing { set_freshness }
 import ./rules/blueprint
 import ./rules/colony { Colony }
 import ./rules/grid { spot }
@@ -44,7 +45,7 @@ fn has_tuft(tab: BrowserTab, colony: Colony, across: Int) -> Bool {
 test "planters hold white tufts while they wait for their turn, and not once they've planted" {
   set_time_limit(120s)
   var colony = with_pits([-20, 4, 6], 10)
-  colony.set_freshness(pit(-20), 1.0)
+  set_freshness(edit colony, pit(-20), 1.0)
   tab = open_with(save_at(colony, 1, 7.5))
   tab.resize(1600, 600)
   wait(4s)

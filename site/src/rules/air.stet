@@ -17,6 +17,9 @@ const heat_spreading = 0.8
 
 const freshness_of_soil = 0.15
 
+// This is an hour of the colony's clock, which is long enough for a draft to get going.
+const head_start_beats = 20
+
 // A hollow cell, and the cells that it opens into.
 pub data Pocket { cell: Cell, exposure: Exposure, exits: List<(Side, Cell)> }
 
@@ -86,37 +89,25 @@ pub fn Air.fit_to(edit self, tiles: [Tile]) {
   @convection.settle(@warmth)
 }
 
-pub fn Air.set_freshness(edit self, cell: Cell, share: F64) { @freshness[cell] = share }
-
-pub fn Air.resume(edit self, warmth: [(Cell, F64)], swirls: [(Corner, F64)]) {
-  for (cell, degrees) in warmth { @warmth[cell] = degrees }
-  @convection.set_swirls(swirls)
-}
-
 // Uses up a share of the fresh air in one cell.
-pub fn Air.breathe(edit self, cell: Cell, share: F64) { @freshness[cell] /= 1.0 + share }
-
-// Lets some time pass in one step, under weather that's held still.
-pub fn Air.advance(edit self, seconds: F64, weather: Weather) {
-  claim @convection.draft.maze.tiles == old @convection.draft.maze.tiles
-
-  @warm(seconds, weather)
-  @freshen(seconds)
-}
+pub fn Air.use_up(edit self, cell: Cell, share: F64) { @freshness[cell] /= 1.0 + share }
 
 // Moves on the warmth and the draft, from one time of day to another.
 pub fn Air.warm_between(edit self, from: Weather, to: Weather) {
-  for beat in from.beats_until(to) { @warm(seconds_per_beat, beat) }
-}
-
-fn Air.warm(edit self, seconds: F64, weather: Weather) {
   claim @convection.draft.maze.tiles == old @convection.draft.maze.tiles
 
-  warmth = @pockets.map(pocket => @next_warmth(pocket, seconds, weather))
+  for beat in from.beats_until(to) { @warm_one_beat(beat) }
+}
+
+fn Air.warm_one_beat(edit self, weather: Weather) {
+  claim @convection.draft.maze.tiles == old @convection.draft.maze.tiles
+
+  warmth = @pockets.map(pocket => @next_warmth(pocket, seconds_per_beat, weather))
   for i, pocket in @pockets { @warmth[pocket.cell] = warmth[i] }
   @convection.settle(@warmth)
 }
 
+// Moves on the freshness, which follows the draft as it now is.
 pub fn Air.freshen(edit self, seconds: F64) {
   claim @convection.draft.maze.tiles == old @convection.draft.maze.tiles
 
@@ -140,6 +131,52 @@ fn Air.next_freshness(self, pocket: Pocket, seconds: F64) -> F64 {
   }
 
   blend.mean()
+}
+
+// What a save keeps of the air. An older save has only the freshness.
+pub data Snapshot {
+  freshness: List<(Cell, F64)>,
+  warmth: List<(Cell, F64)> = [],
+  swirls: List<(Corner, F64)> = [],
+}
+
+pub fn Air.snapshot(self) -> Snapshot {
+  Snapshot {
+    freshness: @pockets.map(pocket => (pocket.cell, @freshness[pocket.cell])),
+    warmth: @pockets.map(pocket => (pocket.cell, @warmth[pocket.cell])),
+    swirls: @convection.loop_swirls(),
+  }
+}
+
+// Puts back a save's air. Whatever it leaves out would start cold and still, so that's given a head
+// start if a storm is about to judge the draft.
+pub fn Air.restore(edit self, snapshot: Snapshot, weather: Weather) {
+  claim @convection.draft.maze.tiles == old @convection.draft.maze.tiles
+
+  later = weather.after(F64(head_start_beats) * seconds_per_beat)
+  if later.next_storm() != weather.next_storm() and not @is_covered_by(snapshot) {
+    for _ in 0..head_start_beats {
+      @warm_one_beat(weather)
+      @freshen(seconds_per_beat)
+    }
+  }
+
+  for (cell, share) in snapshot.freshness { @freshness[cell] = share }
+  for (cell, degrees) in snapshot.warmth { @warmth[cell] = degrees }
+  @convection.set_swirls(snapshot.swirls)
+}
+
+// A save that was edited by hand may lack just some of its tunnels or loops.
+fn Air.is_covered_by(self, snapshot: Snapshot) -> Bool {
+  whole = @snapshot()
+  covers(snapshot.warmth, whole.warmth)
+    and covers(snapshot.freshness, whole.freshness)
+    and covers(snapshot.swirls, whole.swirls)
+}
+
+fn covers<Place: Key + Copy>(given: [(Place, F64)], needed: [(Place, F64)]) -> Bool {
+  places = Set.of(given.map(entry => entry.0))
+  needed.all(entry => places.has(entry.0))
 }
 
 // A weighted mean. It can't overshoot, however strong the draft or long the step.

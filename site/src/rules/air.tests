@@ -1,3 +1,4 @@
+import ./airing { hold_at }
 import ./blueprint
 import ./grid { spot }
 
@@ -24,8 +25,8 @@ const bare_arch = """
 fn air_at(drawing: Str, hours: F64, breathers: [Cell] = []) -> Air {
   var air = Air(blueprint.build(drawing).tiles)
   for _ in 0..900 {
-    for cell in breathers { air.breathe(cell, 0.01) }
-    air.advance(0.1, Weather { hours })
+    for cell in breathers { air.use_up(cell, 0.01) }
+    hold_at(edit air, hours, 1)
   }
 
   air
@@ -58,7 +59,7 @@ test "blocking the loop stops the draft at once" {
   var tiles = blueprint.build(mound).tiles
   tiles[spot(-2, -1)] = :wall
   air.fit_to(tiles)
-  air.advance(0.1, Weather { hours: 12.0 })
+  hold_at(edit air, 12.0, 1)
   expect air.pockets.all(pocket => air.draft_at(pocket.cell) == 0)
 }
 
@@ -84,7 +85,7 @@ test "a blind room stays still all day, while the loop around it speeds up and t
   var air = Air(blueprint.build(room_in_a_loop).tiles), weather = Weather { hours: 12.0 }
   for _ in 0..480 {
     weather = weather.after(0.1)
-    air.advance(0.1, weather)
+    hold_at(edit air, weather.hours, 1)
     for across in -2..=2 {
       for level in -6..=-1 { expect air.draft_at(spot(across, level)) == 0 }
     }
@@ -116,7 +117,7 @@ test "a loop with no way to a chimney stays still all day, inside one that turns
   var air = Air(blueprint.build(ring_in_a_loop).tiles), weather = Weather { hours: 12.0 }
   for _ in 0..480 {
     weather = weather.after(0.1)
-    air.advance(0.1, weather)
+    hold_at(edit air, weather.hours, 1)
     expect air.draft_at(spot(0, -3)) == 0
   }
 
@@ -137,15 +138,15 @@ test "stale air is carried downwind, and not upwind" {
   (breather, left, right) = (spot(-2, -1), spot(-3, -1), spot(-1, -1))
   (hours, upwind, downwind) = each((12.0, right, left), (24.0, left, right))
   var air = air_at(mound, hours)
-  air.set_freshness(breather, 0.0)
-  air.advance(0.1, Weather { hours })
+  air.freshness[breather] = 0.0
+  hold_at(edit air, hours, 1)
   expect air.percent_fresh(upwind) > 95 and air.percent_fresh(downwind) < 90
 }
 
 test "a little fresh air spreads through still air, and less seeps in from the soil" {
   var air = Air(blueprint.build("-----\noo..o").tiles)
-  air.set_freshness(spot(-2, 0), 1.0)
-  for _ in 0..100 { air.advance(0.1, Weather { hours: 12.0 }) }
+  air.freshness[spot(-2, 0)] = 1.0
+  hold_at(edit air, 12.0, 100)
 
   // In ten seconds, seepage closes 4% of the gap to fresh air, and mixing a third of the pair's.
   expect [-2, -1, 2].map(across => air.percent_fresh(spot(across, 0))) == [87, 32, 18]

@@ -1,6 +1,6 @@
 // The whole colony, and how it moves on in time.
 import random { Rng }
-import ./air { Air }
+import ./air { Air, Snapshot }
 import ./blueprint { heap_cell }
 import ./breaths { Breaths }
 import ./chores { may_take_from, survey }
@@ -8,7 +8,7 @@ import ./damage { Weakness, losses }
 import ./earth { Earth, Pellet, Tile }
 import ./gardens { Gardens }
 import ./grid { Cell, Side, cell_count, level_of, sky_rows }
-import ./maze { Corner, is_open }
+import ./maze { is_open }
 import ./planters
 import ./weather { Storm, Weather }
 import ./worker { Worker }
@@ -113,13 +113,8 @@ pub fn Colony.new(
   claim identical(result.works.earth, earth) and result.workers.size == worker_count
   claim identical(result.weather.hours, hours) and result.goals_met == goals_met
 
-  // An older save has no draft. If a storm is about to judge it, it's given time to get going.
-  var air = Air(earth.tiles)
+  air = Air(earth.tiles)
   weather = Weather { hours }
-  if weather.after(2.0).next_storm() != weather.next_storm() {
-    for _ in 0..20 { air.advance(0.1, weather) }
-  }
-
   var workers = List<Worker>(), rng = random.new(1)
   for _ in 0..worker_count {
     cell = rng.choice(air.pockets)?.cell else queen_cell
@@ -136,16 +131,10 @@ fn hatchling(at: Cell, edit rng: Rng) -> Worker {
 pub fn Colony.draw(edit self, cells: [Cell], tile: Tile) { @works.draw(cells, tile) }
 pub fn Colony.plan_drawing(edit self, drawing: Str) { @works.plan_drawing(drawing) }
 pub fn Colony.meet_goal(edit self) { @goals_met += 1 }
-pub fn Colony.set_freshness(edit self, cell: Cell, share: F64) { @air.set_freshness(cell, share) }
+pub fn Colony.restore_air(edit self, snapshot: Snapshot) { @air.restore(snapshot, @weather) }
 
-// Takes up the draft and the hatching where a save left them.
-pub fn Colony.resume(
-  edit self,
-  warmth: [(Cell, F64)],
-  swirls: [(Corner, F64)],
-  seconds_of_plenty: F64,
-) {
-  @air.resume(warmth, swirls)
+// Takes up the chart and the hatching where a save left them.
+pub fn Colony.resume(edit self, seconds_of_plenty: F64) {
   @breaths.record(@air, @weather)
   @seconds_of_plenty = seconds_of_plenty
 }
@@ -262,8 +251,8 @@ pub fn Colony.breathe(edit self, seconds: F64) {
       == ((old @gardens).crops.has(cell) and @works.earth.tiles[cell] == :garden)
   }
 
-  @air.breathe(queen_cell, queen_breath * seconds)
-  for cell, _ in @gardens.crops { @air.breathe(cell, garden_breath * seconds) }
+  @air.use_up(queen_cell, queen_breath * seconds)
+  for cell, _ in @gardens.crops { @air.use_up(cell, garden_breath * seconds) }
   @air.freshen(seconds)
   @breaths.record(@air, @weather)
   @gardens.grow(seconds, @works.earth.tiles, @air.freshness)

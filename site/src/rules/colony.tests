@@ -1,3 +1,4 @@
+import ./airing { hold_at, set_freshness }
 import ./earth { Tile }
 import ./grid { is_underground, spot }
 import ./mounds
@@ -46,7 +47,7 @@ test "nothing is built above the workers' reach" {
 
 test "a worker walks past a stale chamber to plant a fresher one" {
   var colony = Colony(blueprint.build("......o\n-------\n......g\n......o\n...ogoo"))
-  for _ in 0..100 { colony.air.advance(0.1, colony.weather) }
+  hold_at(edit colony.air, colony.weather.hours, 100)
   colony.advance(10.0)
   expect colony.gardens.crops.keys() == [spot(3, 0), spot(1, -2)]
 }
@@ -131,11 +132,11 @@ test "a planter whose chamber becomes a tunnel takes other work, without walking
 test "a worker doesn't plant a chamber that another overtook while it walked" {
   (first_choice, overtaker) = (spot(-4, -2), spot(4, -2))
   var colony = Colony(blueprint.build("---------\n....#....\n....#....\ngooooooog"))
-  colony.set_freshness(first_choice, 0.6)
+  set_freshness(edit colony, first_choice, 0.6)
   colony.advance(0.1)
   expect colony.workers.count(worker => worker.job == :plant(first_choice)) == 1
 
-  colony.set_freshness(overtaker, 1.0)
+  set_freshness(edit colony, overtaker, 1.0)
   colony.advance(15.0)
   expect colony.gardens.crops.keys() == [overtaker, first_choice]
 }

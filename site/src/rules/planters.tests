@@ -1,4 +1,5 @@
 import random
+import ./airing { set_freshness }
 import ./blueprint
 import ./colony { Colony }
 import ./grid { spot }
@@ -89,7 +90,7 @@ test "planters set out again after a reload" {
 
 test "planters wait for the freshest pit, while the other half of the colony builds" {
   var colony = with_pits(nine_pits, 10)
-  for across in nine_pits { colony.set_freshness(pit(across), F64(across) / 20.0) }
+  for across in nine_pits { set_freshness(edit colony, pit(across), F64(across) / 20.0) }
   colony.draw([spot(0, -3)], :tunnel)
   run(edit colony, 4.5)
   expect taken(colony) == [12, 14, 16, 18, 20].map(pit) and colony.works.plans.is_empty()
@@ -112,8 +113,8 @@ test "75 chambers take no longer than the longest walk and three seconds, though
   })
 
   (furthest, seconds) = walks.max_by(walk => walk.1) else panic("there are planters")
-  for (cell, _) in walks { colony.set_freshness(cell, 0.3 * rng.float()) }
-  colony.set_freshness(furthest, 1.0)
+  for (cell, _) in walks { set_freshness(edit colony, cell, 0.3 * rng.float()) }
+  set_freshness(edit colony, furthest, 1.0)
   run(edit colony, seconds + 3.0)
   expect colony.gardens.crops.size == 75 and colony.gardens.crops.keys()[0] == furthest
   expect colony.workers.size < 150
@@ -122,8 +123,8 @@ test "75 chambers take no longer than the longest walk and three seconds, though
 test "a planter gives up the stalest pit when one with no planter becomes the freshest" {
   var colony = with_pits(nine_pits, 10)
   step(edit colony)
-  for across in [4, 6, 10, 12] { colony.set_freshness(pit(across), 0.5) }
-  colony.set_freshness(pit(20), 1.0)
+  for across in [4, 6, 10, 12] { set_freshness(edit colony, pit(across), 0.5) }
+  set_freshness(edit colony, pit(20), 1.0)
   run(edit colony, 20.0)
   expect colony.gardens.crops.keys()[2..] == [20, 4, 6, 10, 12, 8, 14, 16, 18].map(pit)
 }
@@ -145,7 +146,7 @@ test "every pit is planted, though the freshest air moves on faster than any wor
   while has_empty_chamber(colony) {
     turn = colony.weather.hour().floor().to_int_clamped()
     for i, across in pits {
-      colony.set_freshness(pit(across), F64((i + turn) % pits.size) / F64(pits.size))
+      set_freshness(edit colony, pit(across), F64((i + turn) % pits.size) / F64(pits.size))
     }
 
     step(edit colony)

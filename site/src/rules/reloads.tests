@@ -1,6 +1,7 @@
 // Whether a storm meets the seventh goal doesn't depend on reloads.
 import json
 import random { Rng }
+import ./airing { set_freshness }
 import ./blueprint
 import ./colony { Colony }
 import ./goals { cathedral, goals, meet_next_goal }
@@ -100,7 +101,7 @@ test "a reload doesn't put the sixth goal off until after the storm" {
     hours: hours_at(3, 14.25),
     goals_met: 5,
   )
-  for (cell, _) in chambers { colony.set_freshness(cell, 1.0) }
+  for (cell, _) in chambers { set_freshness(edit colony, cell, 1.0) }
   play_until(edit colony, 14.7, 0.05)
   expect colony.workers.size == 119
   if each(false, true) { colony = reloaded(colony) }

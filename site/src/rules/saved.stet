@@ -3,6 +3,7 @@
 // A colony is restored by digging and building it again, so a save that has been tampered with
 // can't conjure up pellets.
 import json { Json }
+import ./air { Snapshot }
 import ./blueprint { heap_cell }
 import ./colony { Colony, founders, most_workers }
 import ./earth { Earth, Pellet, Tile }
@@ -35,14 +36,14 @@ type Momentum {
 
 pub Momentum is Json
 
-fn Momentum.of(colony: Colony) -> Momentum {
-  air = colony.air
+fn Momentum.of(air: Snapshot, seconds_of_plenty: F64) -> Momentum {
   Momentum {
-    warmth: air.pockets.map(pocket => (pocket.cell, Warmth(air.warmth[pocket.cell]))),
+    warmth: air.warmth.map(((cell, degrees)) => (cell, Warmth(degrees))),
     // A loop that was edited to the limit can be driven past it for a moment.
-    swirls: air.convection.loop_swirls()
-      .map(((pillar, swirl)) => (pillar, Swirl(swirl.clamp(-fastest_swirl, fastest_swirl)))),
-    seconds_of_plenty: colony.seconds_of_plenty,
+    swirls: air.swirls.map(
+      ((pillar, swirl)) => (pillar, Swirl(swirl.clamp(-fastest_swirl, fastest_swirl)))
+    ),
+    seconds_of_plenty,
   }
 }
 
@@ -84,6 +85,7 @@ pub fn Saved.of(colony: Colony) -> Saved {
   claim result.agrees_with(colony)
 
   earth = colony.works.earth
+  air = colony.air.snapshot()
   var tiles = List<(Cell, Tile)>(), pellets = List<(Pellet, Cell)>()
   for cell in 0..cell_count {
     if earth.tiles[cell].is_made() { tiles.push((cell, earth.tiles[cell])) }
@@ -98,13 +100,11 @@ pub fn Saved.of(colony: Colony) -> Saved {
     pellets,
     plans: colony.works.plans.map((cell, tile) => (cell, tile)),
     crops: colony.gardens.crops.map((cell, health) => (cell, Share(health))),
-    freshness: colony.air.pockets.map(
-      pocket => (pocket.cell, Share(colony.air.freshness[pocket.cell]))
-    ),
+    freshness: air.freshness.map(((cell, share)) => (cell, Share(share))),
     workers: colony.workers.size,
     hours: min(colony.weather.hours, last_hour),
     goals_met: colony.goals_met,
-    momentum: Momentum.of(colony),
+    momentum: Momentum.of(air, colony.seconds_of_plenty),
   }
 }
 
@@ -125,16 +125,19 @@ pub fn Saved.restore(self) -> Colony? {
     colony.draw([cell], tile)
   }
 
-  for (cell, share) in @freshness { colony.set_freshness(cell, share) }
-  if @momentum is some(momentum) {
-    colony.resume(
-      momentum.warmth.map(((cell, degrees)) => (cell, F64(degrees))),
-      momentum.swirls.map(((pillar, swirl)) => (pillar, F64(swirl))),
-      momentum.seconds_of_plenty,
-    )
-  }
-
+  colony.restore_air(@air())
+  if @momentum is some(momentum) { colony.resume(momentum.seconds_of_plenty) }
   colony
+}
+
+fn Saved.air(self) -> Snapshot {
+  freshness = @freshness.map(((cell, share)) => (cell, F64(share)))
+  momentum = @momentum else return Snapshot { freshness }
+  Snapshot {
+    freshness,
+    warmth: momentum.warmth.map(((cell, degrees)) => (cell, F64(degrees))),
+    swirls: momentum.swirls.map(((pillar, swirl)) => (pillar, F64(swirl))),
+  }
 }
 
 fn Saved.rebuild_earth(self) -> Earth? {

@@ -141,3 +141,21 @@ test "an older save opens in still air, or with a head start in the hour before 
   colony.advance(2.5)
   expect goals[6].is_met(colony)
 }
+
+test "only the air that a save leaves out gets that head start" {
+  whole = Saved.of(Colony(blueprint.build(cathedral), hours: 62.5))
+  older = Saved { ..whole, freshness: [], momentum: none }.restore()?.air else panic("it's refused")
+  chimney = spot(-2, 5)
+  var momentum = whole.momentum else panic("it has no momentum"), freshness = copy whole.freshness
+  left_out = each("nothing", "warmth", "freshness", "swirls")
+  if left_out == "warmth" { momentum.warmth.retain(entry => entry.0 != chimney) }
+  if left_out == "freshness" { freshness.retain(entry => entry.0 != chimney) }
+  if left_out == "swirls" { momentum.swirls.clear() }
+
+  air = Saved { ..whole, freshness, momentum }.restore()?.air else panic("it's refused")
+  expect older.warmth[chimney] > 1.0 and older.freshness[chimney] > 0.2
+  expect air.warmth[chimney] == if left_out == "warmth" { older.warmth[chimney] } else { 0.0 }
+  expect air.freshness[chimney]
+    == if left_out == "freshness" { older.freshness[chimney] } else { 0.15 }
+  expect air.draft_at(chimney) == if left_out == "swirls" { older.draft_at(chimney) } else { 0 }
+}
