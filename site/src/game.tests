@@ -1,13 +1,12 @@
-import json
 import test_tabs { BrowserTab, becomes_true, css, open_tab, wait }
 import ./playing {
   caption_in, draw, figures, forecast, having_built, ledger, names_at, new_colony, open_with,
-  report, save_at, time_shown,
+  report, save_at, stored_colony, time_shown,
 }
 import ./rules/blueprint { heap_cell }
 import ./rules/grid { spot }
-import ./rules/reloads { faint_loop }
-import ./rules/saved { Saved, without_momentum }
+import ./rules/restoring { save_of, without_momentum }
+import ./rules/turrets { faint_loop }
 
 with test_tabs
 
@@ -186,7 +185,7 @@ const question = "Replace the colony that couldn't be opened?"
 fn good_save() -> Text {
   var played = mounds.founding()
   played.meet_goal()
-  json.encode(Saved.of(played))
+  save_of(played)
 }
 
 fn cut_off_save() -> Text { good_save().first_bytes(good_save().size / 2) }
@@ -332,7 +331,7 @@ test "a second tab doesn't meet the storm again, whether it opens just before or
 }
 
 // It has fewer goals than `good_save`, and an earlier clock than any colony that has been played.
-fn restarted_save() -> Text { json.encode(Saved.of(mounds.founding())) }
+fn restarted_save() -> Text { save_of(mounds.founding()) }
 
 type Deed = come_back | play_on | draw_tile | pause | change_mound | close
 
@@ -356,8 +355,7 @@ test "whatever a page does after missing a save, it doesn't put its own colony o
   }
 
   wait(500ms)
-  saved = json.decode<Saved>(tab.stored(:local, "colony") else "").restore()
-  expect saved?.goals_met == 0
+  expect stored_colony(tab).goals_met == 0
   if deed == :come_back {
     if state == "visiting" { tab.click("Back to your colony") }
     expect tab.is_visible("Goal 1 of 7")

@@ -2,7 +2,7 @@ import test_tabs { becomes_true, css, open_tab, wait }
 import ./playing { figures, names_at, new_colony, open_with, report, save_at }
 import ./rules/blueprint
 import ./rules/colony { Colony }
-import ./rules/goals { cathedral }
+import ./rules/turrets { cathedral }
 
 with test_tabs
 

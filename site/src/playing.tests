@@ -6,7 +6,7 @@ import ./paint/shapes { Point, center_of, point }
 import ./rules/colony { Colony }
 import ./rules/grid { spot }
 import ./rules/mounds
-import ./rules/saved { Saved }
+import ./rules/restoring { opened, save_of }
 import ./rules/watching { hours_at }
 
 pub fn picture() -> Text { css("canvas") }
@@ -51,12 +51,14 @@ pub fn open_with(text: Str) -> BrowserTab {
 
 // The save of a colony, with its clock set to another time.
 pub fn save_at(colony: Colony, day: Int, hour: F64) -> Text {
-  text = json.encode(Saved.of(colony))
-  text.replace(
+  save_of(colony).replace(
     `"hours":` + json.encode(colony.weather.hours),
     `"hours":` + json.encode(hours_at(day, hour)),
   )
 }
+
+// The colony that's in the browser's storage, where every stroke is saved at once.
+pub fn stored_colony(tab: BrowserTab) -> Colony { opened(tab.stored(:local, "colony") else "") }
 
 // A new colony that has had a day to build a drawing.
 pub fn having_built(drawing: Str) -> Colony {

@@ -1,10 +1,9 @@
 // What fingers do on the picture.
-import json
 import test_tabs { BrowserTab, wait }
-import ./playing { caption, draw, figures, ledger, names_at, open_phone, picture, pixel_of }
-import ./rules/colony { Colony }
+import ./playing {
+  caption, draw, figures, ledger, names_at, open_phone, picture, pixel_of, stored_colony,
+}
 import ./rules/grid { spot }
-import ./rules/saved { Saved }
 
 with test_tabs
 
@@ -34,11 +33,6 @@ fn tap(tab: BrowserTab, across: Int, level: Int) {
   tab.finger_up()
 }
 
-// Every stroke is saved at once.
-fn saved_colony(tab: BrowserTab) -> Colony {
-  json.decode<Saved>(tab.stored(:local, "colony") else "").restore() else panic("it was refused")
-}
-
 test "a tap reads a garden, and only a second tap in a row draws on it" {
   set_time_limit(120s)
   tab = new_colony_on_phone()
@@ -47,7 +41,7 @@ test "a tap reads a garden, and only a second tap in a row draws on it" {
   tap(tab, -1, -2)
   tap(tab, 1, -2)
   wait(10s)
-  expect figures(tab)[2] == "2" and saved_colony(tab).works.plans.is_empty()
+  expect figures(tab)[2] == "2" and stored_colony(tab).works.plans.is_empty()
   tap(tab, 1, -2)
   wait(10s)
   expect figures(tab)[2] == "1"
@@ -168,7 +162,7 @@ test "whatever comes between taps, only one finger's drag or a tile's second tap
     }
 
     read = if tapped == read { none } else { tapped }
-    expect saved_colony(tab).works.plans.keys() == drawn.map(across => spot(across, -3))
+    expect stored_colony(tab).works.plans.keys() == drawn.map(across => spot(across, -3))
     expect caption(tab).contains(hint) == (read is not none)
     if not drawn.is_empty() {
       tab.press("4")

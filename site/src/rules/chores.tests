@@ -5,7 +5,7 @@ import ./earth { Tile, cost }
 import ./grid { spot }
 import ./holdups { standstill }
 import ./mounds
-import ./saved { Saved }
+import ./restoring { reloaded }
 import ./scribbling { scribble }
 import ./watching { ledger }
 
@@ -67,7 +67,7 @@ test "a saved colony whose pellets lie on ten half-built walls finishes three" {
 
   var stuck = Colony(earth)
   stuck.draw(surface(2, 11), :wall)
-  var colony = Saved.of(stuck).restore() else panic("it wasn't restored")
+  var colony = reloaded(stuck)
   colony.advance(20.0)
   expect ledger(colony) == [28, 27, 0, 1] and colony.works.earth.piles[heap_cell] == 1
 }

@@ -1,36 +1,8 @@
 import ./blueprint
 import ./mounds
+import ./restoring { opened, save_of, without_momentum }
+import ./turrets { cathedral }
 import ./watching { hours_at, run_until }
-
-// Three turrets that are walled against storms, with a quarry under them.
-pub const cathedral = """
-  .............#ooooo#.............
-  .............#o#o#o#.............
-  .............#o#o#o#.............
-  .............#o#o#o#.............
-  .............#o#o#o#.............
-  .............#o#o#o#.............
-  .............#o#o#o#.............
-  .............#o#o#o#.............
-  ..............o#o#o..............
-  ..............o#o#o..............
-  ..............o#o#o..............
-  ..............o#o#o..............
-  ..............o#o#o..............
-  ..............o#o#o..............
-  .#ooooo#.....#ooooo#...#ooooo#...
-  ..o#o#o.......o#o#o.....o#o#o....
-  ..o#o#o.......o#o#o.....o#o#o....
-  ..o#o#o.......o#o#o.....o#o#o....
-  ---------------------------------
-  ..g.g.g.......g.g.g.....g.g.g....
-  ..g.g.g.......g.g.g.....g.g.g....
-  ..ggggg.......ggogg.....ggggg....
-  ................o................
-  ooooooooooooooooooooooooooooooooo
-  ooooooooooooooooooooooooooooooooo
-  ooooooooooooooooooooooooooooooooo
-  """
 
 test "the game can be won from its first chamber, with the goals in order" {
   set_time_limit(120s)
@@ -65,7 +37,9 @@ fn before_storm(drawing: Str, hour: F64 = 14.0, goals_met: Int = 6) -> Colony {
 }
 
 test "the last goal is met by a storm, even in the first moment after a reload" {
-  var colony = before_storm(cathedral, hour: each(14.0, 14.9999))
+  var played = before_storm(cathedral, hour: 13.0)
+  run_until(edit played, 3, each(14.0, 14.9999))
+  var colony = opened(each(save_of(played), without_momentum(played)))
   expect not goals[6].is_met(colony)
   run_until(edit colony, 3, 15.001)
   expect goals[6].is_met(colony)

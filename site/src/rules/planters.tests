@@ -5,7 +5,7 @@ import ./colony { Colony }
 import ./grid { spot }
 import ./mounds
 import ./pits { five_pits, nine_pits, pit, with_pits }
-import ./saved { Saved }
+import ./restoring { reloaded }
 import ./scribbling { scribble }
 import ./watching { hours_at, ledger }
 
@@ -83,7 +83,7 @@ test "a pit that's made a tunnel after its planter set out ends up with no crop"
 test "planters set out again after a reload" {
   var colony = with_pits(five_pits, 10)
   run(edit colony, 0.5)
-  colony = Saved.of(colony).restore() else panic("it wasn't restored")
+  colony = reloaded(colony)
   run(edit colony, 11.0)
   expect colony.gardens.crops.size == 7 and ledger(colony) == [48, 18, 0, 30]
 }

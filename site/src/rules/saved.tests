@@ -1,10 +1,12 @@
 import random
 import ./blueprint
-import ./scribbling { scribble }
 import ./earth { Ledger, Place }
-import ./goals { cathedral, goals }
+import ./goals { goals }
 import ./grid { spot }
 import ./mounds
+import ./restoring { reloaded, restored, without_momentum }
+import ./scribbling { scribble }
+import ./turrets { cathedral }
 
 test "a busy colony comes back as it was, but with its loads on the heap" {
   var colony = mounds.founding()
@@ -14,8 +16,7 @@ test "a busy colony comes back as it was, but with its loads on the heap" {
   before = colony.works.earth.ledger()
   expect before.carried > 0
 
-  back =
-    json.decode<Saved>(json.encode(Saved.of(colony))).restore() else panic("it wasn't restored")
+  back = reloaded(colony)
   expect back.works.earth.tiles == colony.works.earth.tiles
     and back.works.plans == colony.works.plans
   expect back.works.earth.pellets_at(spot(1, 1)) == colony.works.earth.pellets_at(spot(1, 1))
@@ -26,7 +27,7 @@ test "a busy colony comes back as it was, but with its loads on the heap" {
 
 test "a large colony keeps its workers and its air" {
   colony = mounds.grown()
-  back = Saved.of(colony).restore() else panic("it wasn't restored")
+  back = reloaded(colony)
   expect back.workers.size == colony.workers.size
   expect back.air.percent_fresh(spot(0, 3)) == colony.air.percent_fresh(spot(0, 3))
   expect back.air.convection.draft == colony.air.convection.draft
@@ -64,8 +65,7 @@ test "a colony can be reloaded at any moment of a random game, and loses nothing
     scribble(edit colony, edit rng)
     colony.advance(4.0 * rng.float())
     if rng.chance(0.3) { colony.meet_goal() }
-    back =
-      json.decode<Saved>(json.encode(Saved.of(colony))).restore() else panic("it wasn't restored")
+    back = reloaded(colony)
 
     expect back.goals_met == colony.goals_met and back.weather == colony.weather
     expect back.workers.size == colony.workers.size and back.gardens == colony.gardens
@@ -101,7 +101,7 @@ test "whatever is added to a save, it's refused or else can be played and saved 
 
 test "a save whose clock is at its limit can be played on, and saved again" {
   saved = Saved { ..Saved.of(mounds.founding()), hours: 1.0e12 }
-  var colony = saved.restore() else panic("it wasn't restored")
+  var colony = restored(saved)
   colony.advance(2.0)
   expect Saved.of(colony).hours == 1.0e12
 }
@@ -118,25 +118,20 @@ test "a save whose air is at its limits can be played on, and saved again" {
     seconds_of_plenty: sign * 1.0e308,
   }
 
-  var colony = Saved { ..saved, momentum }.restore() else panic("it wasn't restored")
+  var colony = restored(Saved { ..saved, momentum })
   for _ in 0..10 {
     colony.advance(0.1)
-    colony = Saved.of(colony).restore() else panic("it wasn't restored")
+    colony = reloaded(colony)
   }
 
   expect colony.air.pockets.all(pocket => colony.air.draft_at(pocket.cell) < 1000000)
-}
-
-// That's all that an older save lacks.
-pub fn without_momentum(colony: Colony) -> Text {
-  "{json.encode(Saved.of(colony)).cut_text(`,"momentum"`).0}}"
 }
 
 test "an older save opens in still air, or with a head start in the hour before a storm" {
   (hours, has_draft) = each((61.9, false), (62.1, true), (62.9999, true))
   text = without_momentum(Colony(blueprint.build(cathedral), hours: hours, goals_met: 6))
   saved = json.decode<Saved>(text)
-  var colony = saved.restore() else panic("it wasn't restored")
+  var colony = restored(saved)
   expect saved.momentum is none and (colony.air.breathing_height() == 18) == has_draft
   colony.advance(2.5)
   expect goals[6].is_met(colony)
@@ -144,7 +139,7 @@ test "an older save opens in still air, or with a head start in the hour before 
 
 test "only the air that a save leaves out gets that head start" {
   whole = Saved.of(Colony(blueprint.build(cathedral), hours: 62.5))
-  older = Saved { ..whole, freshness: [], momentum: none }.restore()?.air else panic("it's refused")
+  older = restored(Saved { ..whole, freshness: [], momentum: none }).air
   chimney = spot(-2, 5)
   var momentum = whole.momentum else panic("it has no momentum"), freshness = copy whole.freshness
   left_out = each("nothing", "warmth", "freshness", "swirls")
@@ -152,7 +147,7 @@ test "only the air that a save leaves out gets that head start" {
   if left_out == "freshness" { freshness.retain(entry => entry.0 != chimney) }
   if left_out == "swirls" { momentum.swirls.clear() }
 
-  air = Saved { ..whole, freshness, momentum }.restore()?.air else panic("it's refused")
+  air = restored(Saved { ..whole, freshness, momentum }).air
   expect older.warmth[chimney] > 1.0 and older.freshness[chimney] > 0.2
   expect air.warmth[chimney] == if left_out == "warmth" { older.warmth[chimney] } else { 0.0 }
   expect air.freshness[chimney]
