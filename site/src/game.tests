@@ -1,7 +1,7 @@
 import test_tabs { BrowserTab, becomes_true, css, open_tab, wait }
 import ./playing {
-  caption_in, draw, figures, forecast, having_built, ledger, names_at, new_colony, open_with,
-  report, save_at, stored_colony, time_shown,
+  caption_in, draw, figures, forecast, having_built, ledger, names_at, new_colony, open_second_tab,
+  open_with, pellets_dug, report, save_at, stored_colony, time_shown,
 }
 import ./rules/blueprint { heap_cell }
 import ./rules/grid { spot }
@@ -9,14 +9,6 @@ import ./rules/restoring { save_of, without_momentum }
 import ./rules/turrets { faint_loop }
 
 with test_tabs
-
-fn open_second_tab() -> BrowserTab {
-  tab = open_tab("/")
-  tab.resize(900, 600)
-  tab.set_frame_rate(4)
-  wait(500ms)
-  tab
-}
 
 test "a reload keeps the tunnels, the time, and a plan that has only just been drawn" {
   tab = new_colony()
@@ -26,7 +18,7 @@ test "a reload keeps the tunnels, the time, and a plan that has only just been d
   tab.reload()
   wait(250ms)
   expect names_at(tab, [(-4, -2), (4, -4)]) == ["Tunnel", "Planned tunnel"]
-  expect ledger(tab)[0] == 36 and time_shown(tab) == "Day 1, 12:00"
+  expect pellets_dug(tab) == 36 and time_shown(tab) == "Day 1, 12:00"
 }
 
 test "the workers' progress is saved without the player doing anything" {
@@ -35,9 +27,9 @@ test "the workers' progress is saved without the player doing anything" {
   wait(10s)
 
   // A reload would save by itself, but a browser that crashes gives no such warning.
-  expect ledger(open_tab("/"))[0] == 32
+  expect pellets_dug(open_tab("/")) == 32
   tab.reload()
-  expect ledger(tab)[0] == 32
+  expect pellets_dug(tab) == 32
 }
 
 test "drawing on the grown mound never overwrites the player's own" {
@@ -46,7 +38,7 @@ test "drawing on the grown mound never overwrites the player's own" {
   draw(tab, [(4, -4)])
   wait(4s)
   tab.reload()
-  expect figures(tab)[3] == "1 m"
+  expect figures(tab).height == "1 m"
 }
 
 test "of two tabs, one pauses and follows the other, so that neither loses the other's work" {
@@ -85,7 +77,7 @@ test "the game goes on when it can't save, and says so" {
   tab.set_storage_full(true)
   draw(tab, [(-3, -2)])
   wait(6s)
-  expect tab.is_visible("This browser isn't saving your colony.") and ledger(tab)[0] == 32
+  expect tab.is_visible("This browser isn't saving your colony.") and pellets_dug(tab) == 32
 }
 
 // The loop is broken before the reload, or else the goal would simply be met again.
@@ -197,7 +189,7 @@ test "a save that can't be opened is reported, and outlasts all but agreeing to 
   set_time_limit(120s)
   text = each(cut_off_save(), refused_save(), `{"tiles": 7}`, "null", "")
   tab = open_with(text)
-  expect tab.is_visible(notice) and figures(tab)[3] == "8 m"
+  expect tab.is_visible(notice) and figures(tab).height == "8 m"
   draw(tab, [(3, 1), (3, 3)])
   wait(4s)
   tab.click("Pause")
@@ -216,7 +208,7 @@ test "a new colony replaces a save that can't be opened only if the player agree
   wait(4s)
   expect tab.is_visible(question)
   each(tab.click("Cancel"), tab.press("escape"))
-  expect not tab.is_visible(question) and figures(tab)[3] == "8 m"
+  expect not tab.is_visible(question) and figures(tab).height == "8 m"
   expect tab.is_visible(notice) and tab.stored(:local, "colony") == text
 
   tab.click("Start your own colony")
@@ -287,7 +279,7 @@ fn two_gardens() -> Colony { having_built("gg.........\n-") }
 
 fn expect_one_strike(tab: BrowserTab) {
   framed = two_gardens()
-  expect figures(tab)[2] == "3" and ledger(tab)[..2] == [28, 21]
+  expect figures(tab).gardens == 3 and ledger(tab)[..2] == [28, 21]
   expect caption_in(tab, framed, -5, 1) == "Planned garden · Waiting for the rain to stop."
   expect caption_in(tab, framed, -4, 1).starts_with("Garden")
   expect forecast(tab) == "Day 6's storm, from the right, would take 0 tiles"
@@ -313,7 +305,7 @@ test "a storm strikes once, through reloads, a pause and a change of speed" {
 test "a save that's past a storm's 15:00 opens in the rain, and isn't struck" {
   tab = open_with(save_at(two_gardens(), 3, each(15.0, 16.0)))
   wait(1s)
-  expect figures(tab)[2] == "4" and ledger(tab) == [28, 24, 0, 4] and report(tab) == ""
+  expect figures(tab).gardens == 4 and ledger(tab) == [28, 24, 0, 4] and report(tab) == ""
   draw(tab, [(4, 1)])
   expect tab.is_visible("Waiting for the rain to stop.")
 }

@@ -1,5 +1,5 @@
 import test_tabs { becomes_true, css, open_tab, wait }
-import ./playing { figures, names_at, new_colony, open_with, report, save_at }
+import ./playing { Census, figures, names_at, new_colony, open_with, report, save_at }
 import ./rules/blueprint
 import ./rules/colony { Colony }
 import ./rules/turrets { cathedral }
@@ -8,9 +8,9 @@ with test_tabs
 
 test "a first visit opens on the grown mound, and a new colony is one chamber" {
   tab = open_tab("/")
-  expect figures(tab)[3] == "8 m"
+  expect figures(tab).height == "8 m"
   tab.click("Start your own colony")
-  expect figures(tab) == ["10", "10", "0", "1 m"]
+  expect figures(tab) == Census { workers: 10, food_for: 10, gardens: 0, height: "1 m" }
 }
 
 test "the page warns that the grown mound isn't saved" {
@@ -39,7 +39,7 @@ test "a colony waits as it was while its player visits the grown mound" {
   tab.click("Draw it for me")
   tab.click("Grown mound")
   wait(3s)
-  expect figures(tab)[3] == "8 m"
+  expect figures(tab).height == "8 m"
   tab.click("Back to your colony")
   tab.click("Pause")
   wait(1s)

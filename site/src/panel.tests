@@ -1,5 +1,5 @@
 import test_tabs { BrowserTab, css, wait }
-import ./playing { caption_at, draw_first_loop, figures, ledger, new_colony, time_shown }
+import ./playing { Census, caption_at, draw_first_loop, figures, ledger, new_colony, time_shown }
 
 with test_tabs
 
@@ -11,7 +11,7 @@ test "the pellets add up all through the building of a loop, which feeds four mo
   var most_carried = 0, did_food_come_first = false
   for _ in 0..50 {
     wait(1s)
-    if figures(tab)[..2] == ["10", "11"] { did_food_come_first = true }
+    if figures(tab) is Census { workers: 10, food_for: 11, .. } { did_food_come_first = true }
     [dug, built, carried, spare] = ledger(tab) else panic("the ledger has four figures")
     expect dug == built + carried + spare
     most_carried = max(most_carried, carried)
@@ -19,7 +19,8 @@ test "the pellets add up all through the building of a loop, which feeds four mo
 
   // There are now 9 holes, and above them 6 walls and 9 tunnels.
   expect most_carried > 0 and ledger(tab) == [9 * 4, 6 * 3 + 9 * 2, 0, 0]
-  expect did_food_come_first and figures(tab) == ["14", "14", "2", "2 m"]
+  expect did_food_come_first
+    and figures(tab) == Census { workers: 14, food_for: 14, gardens: 2, height: "2 m" }
 }
 
 // How far a half hour's bar rises above the chart's axis.

@@ -25,7 +25,7 @@ test "each pit says that a worker will plant it, and all are planted, even after
   expect pits_promised(tab, colony) == five_pits
   if is_reloaded { tab.reload() }
   wait(10500ms)
-  expect figures(tab)[2] == "7" and ledger(tab) == [48, 18, 0, 30]
+  expect figures(tab).gardens == 7 and ledger(tab) == [48, 18, 0, 30]
   expect pits_promised(tab, colony) == []
 }
 

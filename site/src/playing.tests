@@ -1,6 +1,6 @@
 // Steps that the page tests share.
 import json
-import test_tabs { BrowserTab, TestColor, css, open_blank_tab, open_tab, wait }
+import test_tabs { BrowserTab, TestColor, css, open_blank_tab, wait }
 import ./paint/camera { framing }
 import ./paint/shapes { Point, center_of, point }
 import ./rules/colony { Colony }
@@ -11,11 +11,37 @@ import ./rules/watching { hours_at }
 
 pub fn picture() -> Text { css("canvas") }
 
-// Opens the page on a new colony. A small window and a low frame rate make the long waits quick.
-pub fn new_colony() -> BrowserTab {
-  tab = open_tab("/")
-  tab.resize(900, 600)
+// Opens the page, with some saved text if that's given. A small window and a low frame rate make
+// the long waits quick.
+pub fn open_page(
+  save: Str? = none,
+  width: Int = 900,
+  height: Int = 600,
+  has_touch: Bool = false,
+) -> BrowserTab {
+  tab = open_blank_tab()
+  if save is some(text) { tab.store(:local, "colony", text) }
+  if has_touch { tab.add_touch_screen() }
+  tab.visit("/")
+  tab.resize(width, height)
   tab.set_frame_rate(4)
+  tab
+}
+
+pub fn open_with(save: Str) -> BrowserTab { open_page(save: save) }
+
+pub fn open_phone(width: Int, height: Int) -> BrowserTab {
+  open_page(width: width, height: height, has_touch: true)
+}
+
+pub fn open_second_tab() -> BrowserTab {
+  tab = open_page()
+  wait(500ms)
+  tab
+}
+
+pub fn new_colony() -> BrowserTab {
+  tab = open_page()
   tab.click("Start your own colony")
   wait(500ms)
   tab
@@ -26,26 +52,6 @@ pub fn paused_colony() -> BrowserTab {
   tab = new_colony()
   wait(3500ms)
   tab.click("Pause")
-  tab
-}
-
-// Opens the page on a touch screen, where it shows the grown mound.
-pub fn open_phone(width: Int, height: Int) -> BrowserTab {
-  tab = open_blank_tab()
-  tab.add_touch_screen()
-  tab.visit("/")
-  tab.resize(width, height)
-  tab.set_frame_rate(4)
-  tab
-}
-
-// Opens the page on some saved text.
-pub fn open_with(text: Str) -> BrowserTab {
-  tab = open_blank_tab()
-  tab.store(:local, "colony", text)
-  tab.visit("/")
-  tab.resize(900, 600)
-  tab.set_frame_rate(4)
   tab
 }
 
@@ -131,15 +137,30 @@ pub fn draw_first_loop(tab: BrowserTab) {
   draw(tab, [(0, -1), (0, 4), (2, 4), (2, -1)])
 }
 
-// These are the workers, how many there's food for, the gardens and the height.
-pub fn figures(tab: BrowserTab) -> List<Text> { tab.texts(css(".figures dd")) }
+fn number_in(text: Str) -> Int { text.to_int() else panic("{text} isn't a number") }
+
+pub data Census { workers: Int, food_for: Int, gardens: Int, height: Text }
+
+pub fn figures(tab: BrowserTab) -> Census {
+  [workers, food_for, gardens, height] =
+    tab.texts(css(".figures dd")) else panic("the panel has four figures")
+  Census {
+    workers: number_in(workers),
+    food_for: number_in(food_for),
+    gardens: number_in(gardens),
+    height,
+  }
+}
 
 // These are the pellets that are dug, built in, carried and spare.
 pub fn ledger(tab: BrowserTab) -> List<Int> {
-  tab.texts(css(".ledger b")).map(text => text.to_int() else panic("{text} isn't a number"))
+  tab.texts(css(".ledger b")).map(text => number_in(text))
 }
+
+pub fn pellets_dug(tab: BrowserTab) -> Int { ledger(tab)[0] }
 
 pub fn time_shown(tab: BrowserTab) -> Text { tab.texts(css(".clock span")).join("") }
 
 pub fn forecast(tab: BrowserTab) -> Text { tab.texts(css(".forecast")).join("") }
 pub fn report(tab: BrowserTab) -> Text { tab.texts(css(".report p")).join("") }
+pub fn warning(tab: BrowserTab) -> Text { tab.texts(css(".standstill p")).join("") }

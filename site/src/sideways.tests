@@ -1,13 +1,11 @@
 // The page on a phone that's held sideways.
 import test_tabs { BoundingBox, BrowserTab, css, wait }
 import ./paint/shapes { center_of }
-import ./playing {
-  caption, ledger, open_phone, open_with, picture, pixel_in, report, save_at, time_shown,
-}
+import ./playing { caption, ledger, open_phone, open_with, picture, pixel_in, save_at }
 import ./rules/blueprint
 import ./rules/colony { Colony }
 import ./rules/grid { spot }
-import ./rules/mounds
+import ./scenes { open_longest_notice, play_into_first_storm }
 
 with test_tabs
 
@@ -57,16 +55,10 @@ test "the grown mound's report and notice can be read, and don't move the pictur
   set_time_limit(120s)
   (width, height) = each((640, 280), (932, 430))
   tab = open_phone(width, height)
-  tab.click("Triple speed")
-  wait(19500ms)
-  expect time_shown(tab) == "Day 3, 14:00"
-  before = tab.bounding_box(picture())
-  wait(1250ms)
-  expect time_shown(tab) == "Day 3, 16:00" and tab.bounding_box(picture()) == before
-  expect report(tab) == "5 tiles fell in the storm."
-  expect tab.is_visible("Waiting for the rain to stop.")
+  play_into_first_storm(tab)
+  canvas = tab.bounding_box(picture())
   for notice in tab.bounding_boxes(css(".notices p")) {
-    expect is_inside(notice, window_of(width, height)) and not notice.overlaps(before)
+    expect is_inside(notice, window_of(width, height)) and not notice.overlaps(canvas)
   }
 }
 
@@ -96,14 +88,7 @@ fn expect_room_for_all(tab: BrowserTab) {
 
 test "the longest notice fits beside a report, in any sideways window" {
   set_time_limit(120s)
-  var colony = mounds.founding()
-  colony.draw([spot(0, 5)], :wall)
-  tab = open_with(save_at(colony, 3, 14.9))
-  tab.click("Triple speed")
-  wait(4500ms)
-  tab.click("Pause")
-  expect report(tab) != "" and tab.has_text(css(".standstill"), "above the workers' reach")
-  expect_room_for_all(tab)
+  expect_room_for_all(open_longest_notice())
 }
 
 test "the longest caption fits, in any sideways window" {

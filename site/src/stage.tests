@@ -1,17 +1,16 @@
-import test_tabs { BrowserTab, css, open_tab, wait }
+import test_tabs { BrowserTab, css, wait }
 import ./playing {
-  caption_at, draw, having_built, ledger, new_colony, open_with, picture, pixel_in, pixel_of,
-  report, save_at, time_shown,
+  caption_at, draw, having_built, ledger, new_colony, open_page, open_with, picture, pixel_in,
+  pixel_of, report, save_at, warning,
 }
 import ./paint/shapes { corner_of }
 import ./rules/colony { Colony }
 import ./rules/grid { spot }
 import ./rules/mounds
 import ./rules/watching { run_until }
+import ./scenes { open_longest_notice, play_into_first_storm }
 
 with test_tabs
-
-fn warning(tab: BrowserTab) -> Text { tab.texts(css(".standstill p")).join("") }
 
 test "the page says when the pellets have run out, until more are dug" {
   tab = new_colony()
@@ -150,17 +149,8 @@ fn expect_notices_in_the_clear(tab: BrowserTab, width: Int, height: Int) {
 test "the storm's report and the notice beside it neither cover the grown mound nor move it" {
   set_time_limit(120s)
   (width, height) = each((1280, 800), (320, 640))
-  tab = open_tab("/")
-  tab.resize(width, height)
-  tab.set_frame_rate(4)
-  tab.click("Triple speed")
-  wait(19500ms)
-  expect time_shown(tab) == "Day 3, 14:00" and report(tab) == "" and warning(tab) == ""
-  before = tab.bounding_box(picture())
-  wait(1250ms)
-  expect time_shown(tab) == "Day 3, 16:00" and tab.bounding_box(picture()) == before
-  expect report(tab) == "5 tiles fell in the storm."
-  expect warning(tab) == "Waiting for the rain to stop."
+  tab = open_page(width: width, height: height)
+  play_into_first_storm(tab)
   expect_notices_in_the_clear(tab, width, height)
 }
 
@@ -175,13 +165,7 @@ test "the camera keeps still through the grown mound's first storm" {
 
 test "the longest notice fits beside a report, in a window of any width" {
   set_time_limit(120s)
-  var colony = mounds.founding()
-  colony.draw([spot(0, 5)], :wall)
-  tab = open_with(save_at(colony, 3, 14.9))
-  tab.click("Triple speed")
-  wait(4500ms)
-  tab.click("Pause")
-  expect warning(tab).starts_with("The plan is above the workers' reach.")
+  tab = open_longest_notice()
   for width in [320, 441, 821, 1201] {
     tab.resize(width, 640)
     expect_notices_in_the_clear(tab, width, 640)

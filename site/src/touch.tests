@@ -41,10 +41,10 @@ test "a tap reads a garden, and only a second tap in a row draws on it" {
   tap(tab, -1, -2)
   tap(tab, 1, -2)
   wait(10s)
-  expect figures(tab)[2] == "2" and stored_colony(tab).works.plans.is_empty()
+  expect figures(tab).gardens == 2 and stored_colony(tab).works.plans.is_empty()
   tap(tab, 1, -2)
   wait(10s)
-  expect figures(tab)[2] == "1"
+  expect figures(tab).gardens == 1
   expect caption(tab).starts_with("Tunnel") and not caption(tab).contains(hint)
 }
 
@@ -64,7 +64,7 @@ test "a mouse's first click draws, even on a touch screen" {
   tab.pointer_down()
   tab.pointer_up()
   wait(10s)
-  expect figures(tab)[2] == "1" and not caption(tab).contains(hint)
+  expect figures(tab).gardens == 1 and not caption(tab).contains(hint)
 }
 
 test "a finger's drag draws at once, unless a second finger lands" {
