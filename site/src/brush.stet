@@ -7,8 +7,7 @@ import ./paint/shapes { point }
 import ./rules/advice { advice_on }
 import ./rules/earth { Tile }
 import ./rules/gestures { Gestures }
-import ./rules/grid { Cell, Side, neighbor }
-import ./rules/works { queen_cell }
+import ./rules/grid { Cell, Side, neighbor, queen_cell }
 
 pub table Tool | label: Str | key: Str | tile: Tile {
   tunnel       | "Tunnel"   | "1"      | :tunnel

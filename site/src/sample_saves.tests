@@ -1,6 +1,5 @@
 // Saves that several files of page tests share.
-import ./rules/blueprint { heap_cell }
-import ./rules/grid { spot }
+import ./rules/grid { heap_cell, spot }
 import ./rules/mounds
 import ./rules/restoring { save_of }
 

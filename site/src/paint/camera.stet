@@ -1,7 +1,6 @@
 // Which part of the world is on the screen. The camera pulls back as the colony grows.
-import ../rules/blueprint { heap_cell }
 import ../rules/colony { Colony }
-import ../rules/grid { Cell, cell_at, rows }
+import ../rules/grid { Cell, cell_at, heap_cell, rows }
 import ./shapes { Point, center_of, point, surface }
 
 // This much room is left round the mound, to draw in.

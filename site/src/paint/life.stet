@@ -1,12 +1,10 @@
 // The termites, their fungus, and the pellets that they've yet to build with.
 import browser
 import math { pi }
-import ../rules/blueprint { heap_cell }
 import ../rules/colony { Colony }
 import ../rules/earth { Pellet, cost }
-import ../rules/grid { Cell, cell_count }
+import ../rules/grid { Cell, cell_count, heap_cell, queen_cell }
 import ../rules/worker { Worker }
-import ../rules/works { queen_cell }
 import ./ground { pellet_color }
 import ./shapes {
   Bend, Pen, Point, add_line, add_oval, center_of, disc, glow, heart_of, jitter, lump, noise, oval,

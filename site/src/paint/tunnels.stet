@@ -1,9 +1,8 @@
 // The hollows that are cut into the mound and the ground.
 import browser
 import ../rules/earth { Tile }
-import ../rules/grid { Cell, cell_count, neighbor, neighbors }
+import ../rules/grid { Cell, cell_count, neighbor, neighbors, queen_cell }
 import ../rules/maze { is_open }
-import ../rules/works { queen_cell }
 import ./shapes { Pen, add_line, add_oval, center_of, doorway, heart_of, point, stroke }
 
 pub fn paint(pen: Pen, tiles: [Tile]) {

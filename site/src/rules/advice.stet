@@ -1,7 +1,6 @@
 // What to tell a player whose stroke can't do all that it asks.
-import ./blueprint { heap_cell }
 import ./earth { Tile }
-import ./grid { Cell, is_underground }
+import ./grid { Cell, heap_cell, is_underground }
 import ./works { Works }
 
 pub table Advice | words: Str {

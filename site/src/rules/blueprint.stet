@@ -1,10 +1,7 @@
 // Builds a ready-made mound from a drawing. Even these are made of pellets that are dug and
 // carried.
 import ./earth { Earth, Tile }
-import ./grid { Cell, is_underground, spot }
-
-// Pellets that aren't needed yet are piled here.
-pub const heap_cell: Cell = spot(-7, 1)
+import ./grid { Cell, heap_cell, is_underground, spot }
 
 table tile_for(mark: u8) -> Tile? {
   '#'  => :wall

@@ -1,6 +1,5 @@
 // A list of the work that's waiting, from which free workers take their jobs.
-import ./blueprint { heap_cell }
-import ./grid { Cell, cell_count, flood, level_of }
+import ./grid { Cell, cell_count, flood, heap_cell, level_of }
 import ./works { Works, is_rained_off }
 
 pub type Job = rest | finish(Cell) | fetch(Cell) | deliver(Cell) | plant(Cell)

@@ -1,18 +1,17 @@
 // The whole colony, and how it moves on in time.
 import random { Rng }
 import ./air { Air, Snapshot }
-import ./blueprint { heap_cell }
 import ./breaths { Breaths }
 import ./chores { may_take_from, survey }
 import ./damage { Weakness, losses }
 import ./earth { Earth, Pellet, Tile }
 import ./gardens { Gardens }
-import ./grid { Cell, Side, cell_count, level_of, sky_rows }
+import ./grid { Cell, Side, cell_count, heap_cell, level_of, queen_cell, sky_rows }
 import ./maze { is_open }
 import ./planters
 import ./weather { Storm, Weather }
 import ./worker { Worker }
-import ./works { Works, is_habitable, queen_cell }
+import ./works { Works, is_habitable }
 
 // The queen feeds the founders herself, so a colony never dies out.
 pub const founders = 10

@@ -4,6 +4,7 @@ import ./grid { is_underground, spot }
 import ./mounds
 import ./pits { five_pits, pit, with_pits }
 import ./scribbling { scribble }
+import ./blueprint
 
 test "a colony that's left alone stays stuffy and small" {
   var colony = mounds.founding()

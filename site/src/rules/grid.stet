@@ -43,6 +43,10 @@ pub fn spot(across: Int, level: Int) -> Cell {
   cell_at(middle_column + across, sky_rows - level) else panic("that spot is off the grid")
 }
 
+// Neither of these can be built on. Pellets that aren't needed yet are piled on the heap.
+pub const queen_cell: Cell = spot(0, -2)
+pub const heap_cell: Cell = spot(-7, 1)
+
 pub fn neighbor(cell: Cell, side: Side) -> Cell? {
   match side {
     :up => Cell.of(cell - columns)

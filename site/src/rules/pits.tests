@@ -1,7 +1,6 @@
 // Colonies with pits to plant, which several files of tests share.
-import ./blueprint { heap_cell }
 import ./colony { Colony }
-import ./grid { Cell, spot }
+import ./grid { Cell, heap_cell, spot }
 import ./mounds
 
 pub const five_pits: List<Int> = [4, 8, 12, 16, 20]

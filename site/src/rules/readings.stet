@@ -1,15 +1,13 @@
 // What the page says about a cell, a storm and the time.
 import ./air { Air }
-import ./blueprint { heap_cell }
 import ./colony { Colony }
 import ./earth { pellets_per_hole }
 import ./gardens { workers_fed_by, workers_per_garden }
-import ./grid { Cell, Side, level_of, meters }
+import ./grid { Cell, Side, heap_cell, level_of, meters, queen_cell }
 import ./holdups { holdup_at }
 import ./maze { is_open }
 import ./planters { has_planter }
 import ./weather { Weather, exposure_of, soil_temperature }
-import ./works { queen_cell }
 
 pub data Reading { title: Text, facts: List<Text> }
 

@@ -4,10 +4,9 @@
 // can't conjure up pellets.
 import json { Json }
 import ./air { Snapshot }
-import ./blueprint { heap_cell }
 import ./colony { Colony, founders, most_workers }
 import ./earth { Earth, Pellet, Tile }
-import ./grid { Cell, cell_count }
+import ./grid { Cell, cell_count, heap_cell }
 import ./maze { Corner }
 import ./works { is_habitable }
 

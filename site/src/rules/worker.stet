@@ -1,9 +1,8 @@
 // One termite, which takes a job, walks to it, and does it.
 import random { Rng }
-import ./blueprint { heap_cell }
 import ./chores { Chores, Job }
 import ./earth { Pellet }
-import ./grid { Cell }
+import ./grid { Cell, heap_cell }
 import ./routes { nearest, stroll }
 import ./works { Works }
 

@@ -1,9 +1,7 @@
 // The building site: the earth as it is, and what the player has asked for.
-import ./blueprint { heap_cell, read_drawing }
+import ./blueprint { read_drawing }
 import ./earth { Earth, Tile, cost }
-import ./grid { Cell, is_underground, level_of, neighbor, neighbors, spot }
-
-pub const queen_cell: Cell = spot(0, -2)
+import ./grid { Cell, heap_cell, is_underground, level_of, neighbor, neighbors, queen_cell }
 
 pub data Works { earth: Earth, plans: Map<Cell, Tile> = Map() }
 

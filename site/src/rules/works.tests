@@ -1,4 +1,5 @@
 import ./blueprint
+import ./grid { spot }
 
 // A post with an arm, over a short tunnel.
 fn gallows() -> Works { Works { earth: blueprint.build(".##\n.#.\n---\nooo") } }
