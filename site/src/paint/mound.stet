@@ -2,7 +2,7 @@
 // turrets.
 import browser
 import math { tau }
-import ../rules/earth { Earth, Tile }
+import ../rules/earth { Earth, Tile, cost }
 import ../rules/grid {
   Cell, Side, cell_count, first_underground, is_underground, level_of, neighbor,
 }
@@ -106,8 +106,12 @@ fn paint_wall_pellets(pen: Pen, earth: Earth) {
   var painted = List.filled(cell_count, 0)
   for pellet, place in earth.places {
     :at(cell) = place else continue
-    if earth.tiles[cell] != :wall or painted[cell] == 3 { continue }
-    angle = tau * (noise(cell, 6) + F64(painted[cell]) / 3.0)
+    if earth.tiles[cell] != :wall { continue }
+
+    // Any more than the wall's cost are lying loose on it.
+    built_in = cost(:wall, cell)
+    if painted[cell] == built_in { continue }
+    angle = tau * (noise(cell, 6) + F64(painted[cell]) / F64(built_in))
     lump(
       pen,
       center_of(cell) + point(angle.cos(), angle.sin()) * 0.29,

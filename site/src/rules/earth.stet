@@ -78,15 +78,6 @@ pub spec fn Earth.has_same_mound_as(self, other: Earth) -> Bool {
   every cell in 0..first_underground { @tiles[cell] == other.tiles[cell] }
 }
 
-pub fn Earth.pellets_at(self, cell: Cell) -> List<Pellet> {
-  var found = List<Pellet>()
-  for pellet, place in @places {
-    if place == :at(cell) { found.push(pellet) }
-  }
-
-  found
-}
-
 // The pellets in some cells, and which cell each is in.
 pub fn Earth.pellets_in(self, cells: [Cell]) -> Map<Pellet, Cell> {
   var found = Map<Pellet, Cell>()
@@ -97,6 +88,8 @@ pub fn Earth.pellets_in(self, cells: [Cell]) -> Map<Pellet, Cell> {
   found
 }
 
+pub fn Earth.pellets_at(self, cell: Cell) -> List<Pellet> { @pellets_in([cell]).keys() }
+
 // Turns soil into a tunnel, and leaves its pellets lying there.
 pub fn Earth.dig(edit self, cell: Cell) {
   claim @carries_same_as(old self)
@@ -105,10 +98,7 @@ pub fn Earth.dig(edit self, cell: Cell) {
 
   if @tiles[cell] != :soil { return }
   first = (cell - first_underground) * pellets_per_hole
-  @places[first] = :at(cell)
-  @places[first + 1] = :at(cell)
-  @places[first + 2] = :at(cell)
-  @places[first + 3] = :at(cell)
+  for pellet in first..first + pellets_per_hole { @places[pellet] = :at(cell) }
   @piles[cell] += pellets_per_hole
   @tiles[cell] = :tunnel
 }
