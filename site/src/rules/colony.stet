@@ -160,7 +160,6 @@ pub fn Colony.advance(edit self, seconds: F64) {
   // Crops only come from a step's workers, so none can go round the claims on a step.
   claim never uses Gardens.new
   claim never uses Gardens.plant except [Colony.step]
-  claim never uses Gardens.plant except [Colony.plant]
 
   steps = (seconds / longest_step).ceil().to_int() else panic("a time is finite")
   for _ in 0..steps {
@@ -223,6 +222,9 @@ fn Colony.step(edit self, seconds: F64) {
   // Workers only do what was planned. Ten reach four tiles up, and every four more add one.
   claim @works.follows_plans_of(old @works, 4 + (old @workers.size - 10) / 4)
   claim if @weather.is_raining() { @works.earth.has_same_mound_as(old @works.earth) }
+
+  // A step only plants by way of `plant`, whose claims say where a crop may appear.
+  claim never uses Gardens.plant except [Colony.plant]
 
   // The planters never grow to more than half of the colony.
   claim planters.head_count(@workers)

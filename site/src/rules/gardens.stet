@@ -54,11 +54,12 @@ spec fn Gardens.has_no_fresher(
   }
 }
 
-// Plants a chamber, unless another has become the freshest while the worker was on the way.
-pub fn Gardens.plant(edit self, cell: Cell, tiles: [Tile], freshness: [F64]) -> Bool {
+// Plants the freshest empty chamber. Each caller has to prove that `cell` is that one, which is all
+// that the tiles and the air are needed for.
+pub fn Gardens.plant(edit self, cell: Cell, tiles: [Tile], freshness: [F64]) {
   require tiles.size == cell_count and freshness.size == cell_count
-  claim result == ((old self).freshest_empty(tiles, freshness) == cell)
-  claim if result { @crops.has(cell) } else { identical(self, old self) }
+  proved require @freshest_empty(tiles, freshness) == cell
+  claim @crops.has(cell)
 
   // Nothing is ever planted outside a chamber, or while a fresher chamber stands empty.
   claim every planted, _ in @crops {
@@ -70,9 +71,7 @@ pub fn Gardens.plant(edit self, cell: Cell, tiles: [Tile], freshness: [F64]) -> 
   // A crop that's growing is never dug up.
   claim every other, health in old @crops { identical(@crops.get(other), some(health)) }
 
-  if @freshest_empty(tiles, freshness) != cell { return false }
   @crops[cell] = 0.0
-  true
 }
 
 // A crop goes with its chamber.

@@ -99,7 +99,7 @@ pub fn plant_in_turn(workers: [Worker], edit gardens: Gardens, tiles: [Tile], fr
 
   while gardens.freshest_empty(tiles, freshness) is some(cell) {
     if not workers.any(worker => worker.at == cell and worker.is_waiting()) { return }
-    _ = gardens.plant(cell, tiles, freshness)
+    gardens.plant(cell, tiles, freshness)
   }
 }
 
