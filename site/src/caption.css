@@ -23,8 +23,3 @@ em { color: var(--amber); font-style: normal }
 @media (max-width: 820px) {
   .caption { height: auto; min-height: 3rem }
 }
-
-/* Sideways, the picture has the height that's left, so this has room for four lines. */
-@media (540px <= width <= 1000px) and (height <= 480px) {
-  .caption { height: 3.7rem; margin: 0 0.4rem; font-size: 0.75rem; line-height: 1.2 }
-}

@@ -47,10 +47,3 @@ button[aria-pressed="true"] { background: var(--amber); color: var(--earth) }
   .clock { gap: 0.1rem; padding-inline-start: 0.5rem; font-size: 0.78rem }
   .forecast { padding: 0.25rem 0.4rem; font-size: 0.7rem }
 }
-
-/* Sideways, the picture is too low to have them over it. */
-@media (540px <= width <= 1000px) and (height <= 480px) {
-  .outlook { grid-area: outlook; place-self: stretch; flex-direction: column; align-items: stretch; gap: 0; margin: 0 0.4rem 0.2rem }
-  .clock { justify-content: center; gap: 0.3rem; padding: 0; font-size: 0.85rem }
-  .forecast { max-width: none; padding: 0.2rem 0.4rem; font-size: 0.7rem }
-}

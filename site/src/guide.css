@@ -21,7 +21,7 @@ button { width: 100%; margin-top: 0.75rem }
 }
 
 /* On a phone, the button and its notice come before the words, so that they're on the first screen. */
-@media (max-width: 820px), (540px <= width <= 1000px) and (height <= 480px) {
+@media (max-width: 820px) {
   .guide { display: grid }
   .alert, button { order: -1; margin: 0 0 0.75rem }
 }

@@ -41,12 +41,3 @@ footer { display: flex; justify-content: space-between; margin-top: auto; font-s
 @media (max-width: 820px) {
   aside { padding-top: 0.4rem; border: none }
 }
-
-@media (540px <= width <= 1000px) and (height <= 480px) {
-  aside { gap: 0.6rem; padding: 0.4rem 0.5rem 0.6rem; border: none; border-top: 1px solid var(--line) }
-  h1 { font-size: 1.1rem }
-  dt { font-size: 0.75rem }
-  dd { font-size: 1.1rem }
-  .figures, .ledger { gap: 0.3rem }
-  footer { flex-wrap: wrap; gap: 0.6rem; font-size: 0.78rem }
-}

@@ -43,7 +43,3 @@ canvas {
 @media (max-width: 440px) {
   .notices { height: 3.1rem }
 }
-
-@media (540px <= width <= 1000px) and (height <= 480px) {
-  .notices { height: 3.1rem; margin-block: 0.1rem 0 }
-}

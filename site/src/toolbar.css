@@ -33,12 +33,7 @@ kbd { margin-inline-start: 0.5em; font-size: 0.68rem }
 .tool-garden { --chalk: #c4f582 }
 .tool-erase { --chalk: #ff6b6b }
 
-@media (max-width: 820px), (540px <= width <= 1000px) and (height <= 480px) {
+@media (max-width: 820px) {
   button { flex-direction: column; gap: 0.1rem; padding: 0.4rem }
   small, kbd { display: none }
-}
-
-@media (540px <= width <= 1000px) and (height <= 480px) {
-  .toolbar { gap: 0.3rem; padding: 0.4rem 0.4rem 0.1rem }
-  button { padding-inline: 0; font-size: 0.75rem }
 }
