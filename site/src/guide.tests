@@ -1,5 +1,7 @@
 import test_tabs { becomes_true, css, open_tab, wait }
-import ./playing { Census, figures, names_at, new_colony, open_with, report, save_at }
+import ./playing {
+  Census, draw_first_loop, figures, names_at, new_colony, open_with, report, save_at,
+}
 import ./rules/blueprint
 import ./rules/colony { Colony }
 import ./rules/turrets { cathedral }
@@ -32,6 +34,15 @@ test "the suggested loop meets the first goal" {
   expect becomes_true(10s, () => tab.is_visible("Goal met: Get a draft to a garden"))
   wait(14s)
   expect tab.texts(css(".guide h3, .tally span")) == ["Raise 18 workers", "14 of 18"]
+}
+
+test "the README's example meets the first goal, however long the player takes to begin" {
+  set_time_limit(120s)
+  tab = new_colony()
+  wait(each(0s, 24s))
+  draw_first_loop(tab)
+  expect tab.is_disabled("Draw it for me")
+  expect becomes_true(15s, () => tab.is_visible("Goal met: Get a draft to a garden"))
 }
 
 test "a colony waits as it was while its player visits the grown mound" {
